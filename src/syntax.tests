@@ -1,0 +1,109 @@
+// Describes each mark of a function with this body as "LINE CONSTRUCT NESTING". The body's first
+// line is line 2.
+fn marks_in(body: Str) -> List<Text> {
+  source = "def f():\n" + body.lines().map(line => "  {line}\n").join("")
+  Syntax.outlines(source)[0].marks.map(mark => "{mark.line} {mark.construct.name} {mark.nesting}")
+}
+
+test "functions are found wherever they're defined" {
+  source = """
+    class Cart:
+      @property
+      def total(self):
+        def price(item): pass
+    try:
+      async def fetch(): pass
+    except ImportError:
+      def fetch(): pass
+    """
+
+  found = Syntax.outlines(source).map(outline => "{outline.line} {outline.name}")
+  expect found == ["3 Cart.total", "4 Cart.total.price", "6 fetch", "8 fetch"]
+}
+
+test "straight code has no marks" {
+  expect marks_in("with a as b:\n  try: return not b\n  finally: assert c").is_empty()
+}
+
+test "an elif stays at the level of its if" {
+  expect marks_in("if a: pass\nelif b:\n  if c: pass\nelse: pass")
+    == ["2 if_statement 0", "3 elif_clause 0", "4 if_statement 1", "5 else_clause 0"]
+}
+
+test "an if that's alone in an else isn't an elif" {
+  expect marks_in("if a: pass\n# else what?\nelse:\n  # else this\n  if b: pass")
+    == ["2 if_statement 0", "4 else_clause 0", "6 if_statement 1"]
+}
+
+test "loops, handlers and cases nest what's in them" {
+  body = """
+    async for a in b:
+      try:
+        while a: pass
+        else: pass
+      except* E:
+        match a:
+          case 1 if b:
+            for c in a: pass
+      else:
+        if a: pass
+    """
+
+  expect marks_in(body) == [
+    "2 for_loop 0",
+    "4 while_loop 1",
+    "5 else_clause 1",
+    "6 except_clause 1",
+    "7 match_statement 2",
+    "8 case_guard 3",
+    "9 for_loop 3",
+    "10 else_clause 1",
+    "11 if_statement 2",
+  ]
+}
+
+test "expressions nest too" {
+  expect marks_in("lambda: a if b else c if d else e")
+    == ["2 conditional_expression 1", "2 conditional_expression 2"]
+  expect marks_in("\{k: a if b else c\n for a in x if a\n for b in a}") == [
+    "2 conditional_expression 2",
+    "3 comprehension_for 0",
+    "3 comprehension_if 0",
+    "4 comprehension_for 1",
+  ]
+}
+
+test "a condition is marked where it starts and where its operator changes" {
+  expect marks_in("a and b and (c and d)") == ["2 and_chain 0"]
+  expect marks_in("a or b and c") == ["2 or_chain 0", "2 and_inside_or 0"]
+  expect marks_in("a and not (b or c)") == ["2 and_chain 0", "2 or_inside_and 0"]
+  expect marks_in("a and g(b and c)") == ["2 and_chain 0", "2 and_chain 0"]
+}
+
+test "an inner function keeps its body, but its defaults run in the outer one" {
+  expect marks_in("def g(x=a or b):\n  if x: pass") == ["2 or_chain 0"]
+}
+
+test "a chain deeper than Python's stack is read" {
+  expect marks_in("if a: pass\n" + "elif a: pass\n".repeat(1500)).size == 1501
+}
+
+test "a file's own encoding and line endings are followed" {
+  latin_1 = concat(["# coding: latin-1\ndef caf", [0xe9], "(): pass"])
+  expect Syntax.outlines(latin_1)[0].name == "café"
+
+  source = ["def f():", " if a: pass", " else:", "  pass"].join(each("\n", "\r\n", "\r"))
+  expect Syntax.outlines(source)[0].marks.map(mark => mark.line) == [2, 3]
+}
+
+test "what Python can't parse is refused" {
+  expect Syntax.outlines("x = 1\ndef f(:") fails InvalidSource { line: some(2), .. }
+  expect Syntax.outlines("# coding: unheard-of") fails InvalidSource { line: none, .. }
+  expect Syntax.outlines([0]) fails InvalidSource { .. }
+  expect Syntax.outlines([0xff]) fails InvalidSource { .. }
+  expect Syntax.outlines(each("-", "a+", "(").repeat(100_000) + "a") fails InvalidSource { .. }
+}
+
+test "any bytes are either read or refused" (source: List<u8>) {
+  _ = Syntax.outlines(source) catch e { expect not e.message.is_empty() }
+}
