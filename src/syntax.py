@@ -80,35 +80,45 @@ def functions(module):
 
 
 def outline(name, function, lines):
-    marks = []
-    pending = [(statement, function, 0, None) for statement in reversed(function.body)]
+    marks, words = [], []
+    pending = [(function, "body", node, 0, None) for node in reversed(function.body) if is_code(node)]
     while pending:
-        node, parent, nesting, outer_operator = pending.pop()
+        parent, field, node, nesting, outer_operator = pending.pop()
         for construct, line in constructs(node, parent, outer_operator, lines):
             marks.append(Mark(construct, line, nesting))
+
+        children = parts(node)
+        words.append(f"{field}:{type(node).__name__}:{len(children)}")
         operator = operator_around_children(node, outer_operator)
-        pending.extend((child, node, nesting + deeper, operator) for child, deeper in reversed(parts(node)))
+        for child_field, child, deeper in reversed(children):
+            pending.append((node, child_field, child, nesting + deeper, operator))
 
     marks.sort(key=lambda mark: mark.line)
-    return Outline(name, function.lineno, marks)
+    return Outline(name, function.lineno, marks, " ".join(words))
 
 
 def parts(node):
-    """Lists the children that belong to the same function, each with how much deeper it's nested."""
+    """Lists the children that belong to the same function, as (field, child, levels deeper)."""
     if isinstance(node, COMPREHENSIONS):
         # These nest as the loops that they stand for would.
         results = [node.key, node.value] if isinstance(node, ast.DictComp) else [node.elt]
-        loops = [(loop, deeper) for deeper, loop in enumerate(node.generators)]
-        return loops + [(result, len(loops)) for result in results]
+        loops = [("generators", loop, deeper) for deeper, loop in enumerate(node.generators)]
+        return loops + [("elt", result, len(loops)) for result in results]
 
     nested = ("body",) if has_elif(node) else NESTED_FIELDS.get(type(node), ())
     return [
-        (child, int(field in nested))
+        (field, child, int(field in nested))
         for field, value in ast.iter_fields(node)
         if field != "ctx" and not (field == "body" and isinstance(node, FUNCTIONS))
         for child in (value if isinstance(value, list) else [value])
-        if isinstance(child, ast.AST)
+        if is_code(child)
     ]
+
+
+def is_code(value):
+    """A docstring, or any other constant that stands alone, is as good as a comment."""
+    is_remark = isinstance(value, ast.Expr) and isinstance(value.value, ast.Constant)
+    return isinstance(value, ast.AST) and not is_remark
 
 
 def constructs(node, parent, outer_operator, lines):

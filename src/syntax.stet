@@ -25,6 +25,10 @@ pub data Outline {
   name: Text,  // with the classes and functions around it, as in Cart.total
   line: u32,
   marks: List<Mark>,  // in the order of their lines
+
+  // A word for each node of the body's tree, with no names, literals or positions. Baselines hold
+  // hashes of these words, so if they change, saved functions can only be paired by name.
+  structure: Text,
 }
 
 // Python doesn't always know the line, as when the file's encoding is unknown.
