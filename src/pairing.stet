@@ -1,0 +1,130 @@
+// Works out which function in the baseline became which function in the code.
+import ./pairs { Pairs }
+import ./shape { Shape }
+
+// On Python's standard library, nine in ten branching functions stay this alike when a statement
+// is replaced, and one in a hundred is this alike to any of a hundred from other files.
+const min_percent_alike = 50
+
+// All that a function is recognized by.
+pub data Identity { file: Text, name: Text, shape: Shape }
+
+type Resemblance = any_shape | alike | exact
+
+// Each round pairs what the earlier ones left. A file can define a name several times, as for a
+// property's getter and setter, and the first two rounds sort those out. A name in another file
+// isn't enough by itself, since one `main` has nothing to do with the next.
+table Round          | same_file: Bool | same_name: Bool | resemblance: Resemblance {
+  unchanged          | true            | true            | :exact
+  edited             | true            | true            | :any_shape
+  moved              | false           | true            | :exact
+  renamed            | true            | false           | :exact
+  moved_and_renamed  | false           | false           | :exact
+  moved_and_edited   | false           | true            | :alike
+  renamed_and_edited | false           | false           | :alike
+}
+
+pub fn pair(before: [Identity], after: [Identity]) -> Pairs {
+  claim result.heirs.size == before.size and result.ancestors.size == after.size
+
+  // **One heir.** No two new functions descend from the same old one.
+  claim every i in 0..after.size {
+    every j in 0..i {
+      result.ancestors[i] is none or result.ancestors[i] != result.ancestors[j]
+    }
+  }
+
+  var pairs = Pairs(before.size, after.size)
+  for round in Round.all {
+    for _, group in unpaired_groups(round, before, after, pairs) {
+      match round.resemblance {
+        :exact => pair_in_order(group, edit pairs)
+        :alike => pair_closest(group, min_percent_alike, edit pairs)
+        :any_shape => pair_closest(group, 0, edit pairs)
+      }
+    }
+  }
+
+  pairs
+}
+
+data Candidate { at: Size, shape: Shape }
+
+// Functions that have in common all that a round asks for.
+data Group { before: List<Candidate> = [], after: List<Candidate> = [] }
+data GroupKey { file: Text?, name: Text?, digest: [u8; 8]? }
+
+fn Round.key(self, function: Identity) -> GroupKey {
+  GroupKey {
+    file: if @same_file { function.file } else { none },
+    name: if @same_name { function.name } else { none },
+    digest: if @resemblance is :exact { function.shape.digest } else { none },
+  }
+}
+
+fn unpaired_groups(
+  round: Round,
+  before: [Identity],
+  after: [Identity],
+  pairs: Pairs,
+) -> Map<GroupKey, Group> {
+  var groups = Map<GroupKey, Group>()
+  for at, function in before {
+    if pairs.heirs[at] is not none { continue }
+    groups.get_or_insert(round.key(function), Group {}).before
+      .push(Candidate { at, shape: function.shape })
+  }
+
+  for at, function in after {
+    if pairs.ancestors[at] is not none { continue }
+    edit group = groups.get(round.key(function)) else continue
+    group.after.push(Candidate { at, shape: function.shape })
+  }
+
+  groups
+}
+
+fn pair_in_order(group: Group, edit pairs: Pairs) {
+  for i, ancestor in group.before {
+    heir = group.after.get(i) else return
+    pairs.offer(ancestor.at, heir.at)
+  }
+}
+
+// Has the effect of taking the most alike pair again and again, but without listing every pair,
+// which a large refactoring has too many of. It follows a chain of ever closer pairs until it
+// reaches two functions that are each other's closest.
+fn pair_closest(group: Group, min_percent: Int, edit pairs: Pairs) {
+  for start in group.after {
+    if pairs.ancestors[start.at] is not none { continue }
+    var chain: List<Candidate> = [start]
+    while chain.pop() is some(heir) {
+      ancestor = closest(heir.shape, group.before, pairs.heirs) else continue
+      if heir.shape.percent_alike(ancestor.shape) < min_percent { continue }
+
+      rival =
+        closest(ancestor.shape, group.after, pairs.ancestors) else panic("the heir is unpaired")
+      if rival.at == heir.at {
+        pairs.offer(ancestor.at, heir.at)
+      } else {
+        chain.extend([heir, rival])
+      }
+    }
+  }
+}
+
+// Returns the most alike of the candidates that have no partner. A tie has to go to the first, or a
+// chain could go round in a circle.
+fn closest(shape: Shape, candidates: [Candidate], partners: [Size?]) -> Candidate? {
+  var best: Candidate? = none, best_percent = -1
+  for candidate in candidates {
+    if partners[candidate.at] is not none { continue }
+    percent = shape.percent_alike(candidate.shape)
+    if percent > best_percent {
+      best = candidate
+      best_percent = percent
+    }
+  }
+
+  best
+}

@@ -1,0 +1,101 @@
+import arrays
+
+type Few = u8 where it <= 2
+type Version = u8 where it <= 8
+
+// Each version differs from the last in another eighth of its sketch, so two that are four apart
+// are 50% alike.
+fn function(file: Str, name: Str, version: Version) -> Identity {
+  var sketch = [u8(0); 96]
+  for slot in 0..12 * Int(version) { sketch[slot] = 1 }
+  Identity { file, name, shape: Shape { digest: [version; 8], sketch } }
+}
+
+fn ancestors(before: [Identity], after: [Identity]) -> List<Size?> { pair(before, after).ancestors }
+
+test "a name in the same file comes before any resemblance" {
+  expect ancestors([function("a", "f", 0)], [function("a", "g", 0), function("a", "f", 8)])
+    == [none, 0]
+}
+
+test "functions of one name are told apart by their shapes" {
+  before = [function("a", "f", 0), function("a", "f", 7)]
+  expect ancestors(before, [function("a", "f", 8), function("a", "f", each(0, 1))]) == [1, 0]
+}
+
+test "a moved or renamed function has to be at least half alike" {
+  (file, name) = each(("b", "f"), ("a", "g"), ("b", "g"))
+  expect ancestors([function("a", "f", 0)], [function(file, name, 4)]) == [0]
+  expect ancestors([function("a", "f", 0)], [function(file, name, 5)]) == [none]
+}
+
+test "of two edited copies, the one with the old name inherits" {
+  expect ancestors([function("a", "f", 0)], [function("b", "g", 1), function("b", "f", 2)])
+    == [none, 0]
+}
+
+test "of two exact copies, only one inherits" {
+  expect ancestors([function("a", "f", 0)], [function("b", "g", 0), function("b", "h", 0)])
+    == [0, none]
+}
+
+data Drawn { file: Few, name: Few, version: Version }
+
+fn identities(drawn: [Drawn]) -> List<Identity> {
+  drawn.map(one => function("{one.file}.py", "f{one.name}", one.version))
+}
+
+// Ranks every possible pair as README.md does, and takes them from the best down.
+fn slow_ancestors(before: [Identity], after: [Identity]) -> List<Size?> {
+  var ranked = List<(Int, Int, Size, Size)>()
+  for old_at, was in before {
+    for new_at, now in after {
+      (file, name) = (was.file == now.file, was.name == now.name)
+      (exact, percent) = (was.shape == now.shape, was.shape.percent_alike(now.shape))
+      alike = percent >= 50
+      reasons = [file and name, name and exact, file and exact, exact, name and alike, alike]
+      if reasons.find(true) is some(rank) { ranked.push((rank, -percent, new_at, old_at)) }
+    }
+  }
+
+  var found: List<Size?> = List.filled(after.size, none)
+  for (_, _, new_at, old_at) in ranked.sorted() {
+    if found[new_at] is none and not found.has(old_at) { found[new_at] = old_at }
+  }
+
+  found
+}
+
+test "pairing matches a slow model" (
+  old_drawn: List<Drawn>,
+  new_drawn: List<Drawn>,
+  renames_all: Bool,
+) {
+  before = identities(old_drawn)
+  var after = identities(new_drawn)
+  if renames_all {
+    for edit one in after { one.name += "_new" }
+  }
+
+  expect ancestors(before, after) == slow_ancestors(before, after)
+}
+
+test "functions that are only moved or renamed all find their own structure" (
+  changes: List<(Drawn, Bool, Bool)>,
+) {
+  before = identities(changes.map(change => change.0))
+  var after = copy before
+  for i, (_, is_moved, is_renamed) in changes {
+    if is_moved { after[i].file = "new.py" }
+    if is_renamed { after[i].name = "new" }
+  }
+
+  after.reverse()
+  for i, ancestor in ancestors(before, after) {
+    expect ancestor is some(at) and before[at].shape == after[i].shape
+  }
+}
+
+test "unchanged code pairs each function with itself" (drawn: List<Drawn>) {
+  for i, ancestor in ancestors(identities(drawn), identities(drawn)) { expect ancestor == i }
+}
