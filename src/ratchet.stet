@@ -1,0 +1,92 @@
+// The rules of the ratchet: what each function is allowed, who offends, and the next baseline.
+import ./baseline { Baseline, Entry, Points, Policy }
+import ./pairing { Identity }
+import ./score
+import ./syntax { Mark }
+
+// A function as it is in the code today.
+pub data Function { identity: Identity, line: u32, marks: List<Mark> }
+
+pub fn Function.score(self) -> Int { score.total(@marks) }
+
+// The first baseline accepts the code as it is.
+pub fn first_baseline(policy: Policy, functions: [Function]) -> Baseline {
+  entries =
+    functions.map(function => Entry.of(function.identity, max(function.score(), policy.floor)))
+  Baseline { policy, functions: entries }
+}
+
+pub data Verdict {
+  function: Function,
+  ancestor: Size?,  // the entry of the baseline that the allowance comes from
+  allowance: Points,
+}
+
+pub fn Verdict.offends(self) -> Bool { @function.score() > @allowance }
+
+pub data Review { verdicts: List<Verdict>, tightened: Baseline }
+
+pub fn review(baseline: Baseline, functions: [Function]) -> Review {
+  // Every function is judged, by its ancestor's allowance or else by the limit.
+  claim result.verdicts.size == functions.size
+  claim every i, verdict in result.verdicts { verdict.function == functions[i] }
+  claim every verdict in result.verdicts {
+    if verdict.ancestor is some(at) {
+      at < baseline.functions.size and verdict.allowance == baseline.functions[at].allowance
+    } else {
+      verdict.allowance == baseline.policy.limit
+    }
+  }
+
+  // **One heir.** No entry passes its allowance to two functions.
+  claim every i, verdict in result.verdicts {
+    every j in 0..i {
+      verdict.ancestor is none or verdict.ancestor != result.verdicts[j].ancestor
+    }
+  }
+
+  // **Never raised.** The next baseline has the same policy and an entry for each function, and
+  // allows none of them more than this one did.
+  claim result.tightened.policy == baseline.policy
+  claim result.tightened.functions.size == functions.size
+  claim every i, entry in result.tightened.functions {
+    entry.identity() == functions[i].identity and entry.allowance <= result.verdicts[i].allowance
+  }
+
+  // **Tight, but fair.** It leaves no slack above the floor, and takes no points that are in use.
+  claim every i, entry in result.tightened.functions {
+    entry.allowance <= max(functions[i].score(), baseline.policy.floor)
+      and entry.allowance >= min(functions[i].score(), result.verdicts[i].allowance)
+  }
+
+  pairs = pairing.pair(
+    baseline.functions.map(entry => entry.identity()),
+    functions.map(function => function.identity),
+  )
+
+  verdicts = List.filled_by(functions.size, i => judge(baseline, functions[i], pairs.ancestors[i]))
+  entries = verdicts.map(verdict => verdict.tightened(baseline.policy.floor))
+  Review { verdicts, tightened: Baseline { policy: baseline.policy, functions: entries } }
+}
+
+fn judge(baseline: Baseline, function: Function, ancestor: Size?) -> Verdict {
+  allowance = if ancestor is some(at) {
+    baseline.functions[at].allowance
+  } else {
+    baseline.policy.limit
+  }
+
+  Verdict { function, ancestor, allowance }
+}
+
+// An offender is saved too, with the allowance that it's over, so that it goes on offending.
+fn Verdict.tightened(self, floor: Points) -> Entry {
+  Entry.of(@function.identity, min(@allowance, max(@function.score(), floor)))
+}
+
+pub fn Review.passes(self) -> Bool {
+  claim result
+    == every verdict in @verdicts { score.total(verdict.function.marks) <= verdict.allowance }
+
+  not @verdicts.any(verdict => verdict.offends())
+}
