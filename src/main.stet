@@ -1,36 +1,112 @@
-// ratchet explain FILE
+// ratchet init | check [FOLDER], or ratchet explain FILE
+//
+// The baseline is always at the top of the folder that it covers, so that it can't be compared with
+// some other folder, or with only a part of its own.
 import cli
 import io
+import json
 import system
+import ./baseline { Baseline, Pattern, Points, Policy }
+import ./ratchet
 import ./report
-import ./score
-import ./syntax { Syntax }
+import ./sources
 
-// Scores how hard each Python function is to follow.
+const passed: u8 = 0
+const has_offenders: u8 = 1
+const could_not_run: u8 = 2
+
+// Scores how hard each Python function is to follow, and stops the scores from rising.
 type Command =
-  | explain(file: cli.File)  // account for the score of each function in one file
+  | init(folder: cli.File?, Init)  // save today's scores as the first baseline
+  | check(folder: cli.File?)       // list the functions that score more than they're allowed
+  | explain(file: cli.File)        // account for the score of each function in one file
+
+data Init {
+  limit: Points = 10,      // the most that a new function may score
+  floor: Points = 0,       // let every function score this much
+  exclude: List<Pattern>,  // skip what matches, as in a .gitignore
+} where floor <= limit, "--floor is above --limit"
 
 Command is cli.Cli
+Init is cli.Cli { exclude as "--exclude PATTERN" }
 
-fn explain(file: cli.File) -> u8 {
-  outlines = Syntax.outlines(io.read(file.path())) catch syntax.InvalidSource(e) {
-    place = if e.line is some(line) { ":{line}" } else { "" }
-    return report_error("{file.text()}{place}: {e.message}")
-  }
+type BaselineProblem = missing(Path) | exists(Path) | damaged(Path, json.Error)
 
-  for outline in outlines {
-    heading = "{file.text()}:{outline.line}: {outline.name} scores {score.total(outline.marks)}"
-    io.write_stdout("{heading}\n{report.account(outline.marks)}")
-  }
-
-  0
+fn project(folder: cli.File?) -> Path {
+  if folder is some(named) { named.path() } else { "." }
 }
 
-fn report_error(message: Str) -> u8 { io.report(2, "ratchet: {system.unquoted_line(message)}") }
+fn baseline_path(folder: Path) -> Path { "{folder}/complexity-baseline.json" }
+
+fn decode_baseline(path: Path, saved: [u8]) -> Baseline {
+  Baseline.decode(saved) catch e { fail BaselineProblem.damaged(path, e) }
+}
+
+fn init(folder: Path, options: Init) -> u8 {
+  policy = Policy { limit: options.limit, floor: options.floor, exclude: options.exclude }
+  first = ratchet.first_baseline(policy, sources.read_project(folder, policy.exclude))
+
+  path = baseline_path(folder)
+  io.save_new(path, first.encode()) catch io.Error { reason: :exists, .. } {
+    fail BaselineProblem.exists(path)
+  }
+
+  io.write_stdout(report.first_baseline(first))
+  passed
+}
+
+fn check(folder: Path) -> u8 {
+  claim never uses files except [files.read]
+
+  path = baseline_path(folder)
+  saved = io.read(path) catch io.Error { reason: :missing, .. } {
+    fail BaselineProblem.missing(path)
+  }
+
+  current = decode_baseline(path, saved)
+  review = ratchet.review(current, sources.read_project(folder, current.policy.exclude))
+  io.write_stdout(report.offenders(current, review))
+  if review.passes() { passed } else { has_offenders }
+}
+
+fn explain(file: cli.File) -> u8 {
+  functions = sources.read_file(file.path(), file.text())
+  io.write_stdout(functions.map(function => report.explanation(function)).join(""))
+  passed
+}
+
+fn run(command: Command) -> u8 {
+  match command {
+    :init(folder, options) => init(project(folder), options)
+    :check(folder) => check(project(folder))
+    :explain(file) => explain(file)
+  }
+}
+
+fn BaselineProblem.message(self) -> Text {
+  match self {
+    :missing(path) => "{path} is missing, and `ratchet init` makes the first one"
+    :exists(path) => "{path} exists, and replacing it could raise its allowances"
+    :damaged(path, reason) => "{path} is damaged: {reason}"
+  }
+}
+
+fn report_errors(messages: [Text]) -> u8 {
+  for message in messages {
+    _ = io.report(could_not_run, "ratchet: {system.unquoted_line(message)}")
+  }
+
+  could_not_run
+}
 
 fn main() -> u8 {
   command = cli.read<Command>("ratchet") catch e { return cli.report(e) }
-  match command {
-    :explain(file) => explain(file) catch e { report_error("{e}") }
+  run(command) catch e {
+    match e {
+      BaselineProblem(problem) => report_errors([problem.message()])
+      sources.InvalidFiles(invalid) =>
+        report_errors(invalid.files.map(file => report.invalid_file(file)))
+      io.Error(reason) => report_errors(["{reason}"])
+    }
   }
 }

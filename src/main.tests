@@ -1,5 +1,5 @@
 // These tests run the real main, and the real Python, on a simulated machine.
-import server/scenarios { CommandResult, run_command, write_file }
+import server/scenarios { CommandResult, read_file, run_command, write_file }
 
 const cart = """
   def total(items, member):
@@ -45,5 +45,111 @@ test "explain says why it can't read a file" with scenarios {
     write_file("bad.py", "\ndef f(:")
     expect run_command("explain bad.py") == refused("bad.py:2: invalid syntax")
     expect run_command("explain x.py") == refused("\"x.py\": no such file or folder")
+  })
+}
+
+const baseline_file = "shop/complexity-baseline.json"
+
+fn with_baseline(scene: fn()) {
+  with_tool(() => {
+    expect run_command("init shop --limit 3")
+      == printed("Saved a baseline of 2 functions, with 1 above the limit of 3.")
+    scene()
+  })
+}
+
+fn worse(source: Str) -> Text { source.replace("item.count", "(item.count or 1)") }
+
+test "a moved, renamed and commented function keeps its allowance" with scenarios {
+  with_baseline(() => {
+    write_file("shop/cart.py", "")
+    write_file("shop/billing/sums.py", cart.replace("total", "amount").replace(":\n", ":  # if\n"))
+    expect run_command("check shop") == printed("0 offenders among 2 functions.")
+  })
+}
+
+test "an offender is shown with its account and where its allowance came from" with scenarios {
+  (file, name, origin) =
+    each(("cart.py", "total", ""), ("sums.py", "amount", ", inherited from total in cart.py"))
+
+  expected = """
+    {file}:1: {name} scores 6, over its allowance of 5{origin}
+      line 3      +1  for (1)
+      line 4      +4  if at depth 1 (2), 'or' (1), 'and' mixed into 'or' (1)
+      line 6      +1  'or' (1)
+
+    1 offender among 2 functions.
+    """
+
+  with_baseline(() => {
+    write_file("shop/cart.py", "")
+    write_file("shop/{file}", worse(cart).replace("total", name))
+    expect run_command("check shop") == printed(expected, 1)
+  })
+}
+
+test "a copy is a new function" with scenarios {
+  with_baseline(() => {
+    write_file("shop/basket.py", cart)
+    outcome = run_command("check shop")
+    expect outcome.exit_code == 1
+    expect outcome.stdout.starts_with(
+      "basket.py:1: total scores 5, over its allowance of 3 as a new function\n"
+    )
+    expect outcome.stdout.contains("\n1 offender among 4 functions.\n")
+  })
+}
+
+test "hidden files, virtual environments and what's excluded are skipped" with scenarios {
+  with_tool(() => {
+    for name in [
+      ".tox/a.py", "shop/.a.py", "env/pyvenv.cfg", "env/a.py", "shop/build/a.py", "shop/a_pb2.py",
+      "a.txt",
+    ] {
+      write_file(name, "isn't Python")
+    }
+
+    expect run_command("init --exclude build/ --exclude *_pb2.py").exit_code == 0
+    expect run_command("check") == printed("0 offenders among 2 functions.")
+  })
+}
+
+test "every file that doesn't parse is named, and nothing is saved" with scenarios {
+  with_baseline(() => {
+    saved = read_file(baseline_file)
+    write_file("shop/cart.py", "def f(:")
+    write_file("shop/till.py", "\ndef f(:")
+    expect run_command("check shop")
+      == refused("cart.py:1: invalid syntax\nratchet: till.py:2: invalid syntax")
+    expect read_file(baseline_file) == saved
+    expect run_command("init").exit_code == 2 and read_file("complexity-baseline.json") is none
+  })
+}
+
+test "init won't replace a baseline" with scenarios {
+  with_baseline(() => {
+    write_file("shop/cart.py", worse(cart))
+    expect run_command("init shop")
+      == refused("{baseline_file} exists, and replacing it could raise its allowances")
+    expect run_command("check shop").exit_code == 1
+  })
+}
+
+test "a missing or damaged baseline isn't taken for an empty one" with scenarios {
+  command = "check shop"
+  with_tool(() => {
+    expect run_command(command)
+      == refused("{baseline_file} is missing, and `ratchet init` makes the first one")
+    write_file(baseline_file, "<<<<<<< HEAD")
+    outcome = run_command(command)
+    expect outcome.exit_code == 2 and outcome.stderr.contains("is damaged")
+    expect read_file(baseline_file) == "<<<<<<< HEAD"
+  })
+}
+
+test "a policy that makes no sense is refused" with scenarios {
+  options = each("--limit=-1", "--floor 11", "--exclude [")
+  with_tool(() => {
+    expect run_command("init shop {options}").exit_code == 2 and read_file(baseline_file) is none
   })
 }

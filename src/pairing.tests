@@ -1,5 +1,3 @@
-import arrays
-
 type Few = u8 where it <= 2
 type Version = u8 where it <= 8
 

@@ -1,5 +1,9 @@
 // The words that the tool prints.
+import printf
+import ./baseline { Baseline }
+import ./ratchet { Function, Review, Verdict }
 import ./score
+import ./sources { InvalidFile }
 import ./syntax { Construct, Mark }
 
 table label(construct: Construct) -> Str {
@@ -26,7 +30,7 @@ fn reason(mark: Mark) -> Text {
   "{label(mark.construct)}{nested} ({score.points(mark)})"
 }
 
-pub fn account(marks: [Mark]) -> Text {
+fn account(marks: [Mark]) -> Text {
   var text = ""
   for item in score.itemize(marks) {
     line = "{item.line}".pad_end(5)
@@ -35,4 +39,49 @@ pub fn account(marks: [Mark]) -> Text {
   }
 
   text
+}
+
+// A file's name may hold anything, even a line break or a terminal's escapes.
+fn safe_line(text: Str) -> Text { "{printf.replace_control_chars(text)}\n" }
+
+fn heading(function: Function) -> Text {
+  "{function.identity.file}:{function.line}: {function.identity.name} scores {function.score()}"
+}
+
+pub fn explanation(function: Function) -> Text {
+  safe_line(heading(function)) + account(function.marks)
+}
+
+// Says where an allowance came from, unless that's obvious.
+fn origin(baseline: Baseline, verdict: Verdict) -> Text {
+  entry = baseline.functions[verdict.ancestor else return " as a new function"]
+  now = verdict.function.identity
+  if entry.file == now.file and entry.name == now.name { return "" }
+  ", inherited from {entry.name} in {entry.file}"
+}
+
+pub fn offenders(baseline: Baseline, review: Review) -> Text {
+  over = review.verdicts.filter(verdict => verdict.offends())
+  var text = ""
+  for verdict in over {
+    allowed = "its allowance of {verdict.allowance}{origin(baseline, verdict)}"
+    text.add(safe_line("{heading(verdict.function)}, over {allowed}"))
+    text.add("{account(verdict.function.marks)}\n")
+  }
+
+  text
+    + "{over.size.with_noun("offender", "offenders")} among {function_count(review.verdicts.size)}.\n"
+}
+
+pub fn first_baseline(baseline: Baseline) -> Text {
+  limit = baseline.policy.limit
+  above = baseline.functions.count(entry => entry.allowance > limit)
+  "Saved a baseline of {function_count(baseline.functions.size)}, with {above.with_commas()} above the limit of {limit}.\n"
+}
+
+fn function_count(count: Int) -> Text { count.with_noun("function", "functions") }
+
+pub fn invalid_file(file: InvalidFile) -> Text {
+  place = if file.reason.line is some(line) { ":{line}" } else { "" }
+  "{file.name}{place}: {file.reason.message}"
 }

@@ -1,0 +1,59 @@
+// Finds a project's Python files, and reads their functions.
+import glob
+import io
+import ./baseline { Pattern }
+import ./pairing { Identity }
+import ./ratchet { Function }
+import ./shape { Shape }
+import ./syntax { InvalidSource, Syntax }
+
+pub data InvalidFile { name: Text, reason: InvalidSource }
+pub data InvalidFiles { files: List<InvalidFile> }
+
+pub fn read_file(path: Path, name: Str) -> List<Function> {
+  outlines = Syntax.outlines(io.read(path)) catch InvalidSource(reason) {
+    fail InvalidFiles { files: [InvalidFile { name, reason }] }
+  }
+
+  outlines.map(outline => Function {
+    identity: Identity { file: name, name: outline.name, shape: Shape.of(outline.structure) },
+    line: outline.line,
+    marks: outline.marks,
+  })
+}
+
+// Gives every function or fails. If it went on without a file, a check could miss an offender, and
+// an update would drop that file's allowances.
+pub fn read_project(folder: Path, exclude: [Pattern]) -> List<Function> {
+  var functions = List<Function>(), invalid = List<InvalidFile>()
+  for file in python_files(folder, exclude) {
+    functions.append(read_file(file.path, file.name)) catch InvalidFiles(e) {
+      invalid.extend(e.files)
+    }
+  }
+
+  if not invalid.is_empty() { fail InvalidFiles { files: invalid } }
+  functions
+}
+
+fn python_files(folder: Path, exclude: [Pattern]) -> List<io.WalkEntry> {
+  patterns = exclude.map(text => glob.GitPattern.parse(text) else panic("a Pattern always parses"))
+  entries = io.walk(folder, below => {
+    not is_skipped(below, true, patterns) and not is_virtual_environment(folder, below)
+  })
+
+  entries.filter(entry => {
+    entry.stat.kind is :file
+      and entry.name.ends_with(".py")
+      and not is_skipped(entry.name, false, patterns)
+  })
+}
+
+fn is_skipped(name: Str, is_folder: Bool, patterns: [glob.GitPattern]) -> Bool {
+  is_hidden = name.starts_with(".") or name.contains("/.")
+  is_hidden or patterns.any(pattern => pattern.matches(name, is_folder))
+}
+
+fn is_virtual_environment(folder: Path, below: Str) -> Bool {
+  io.exists(folder.inside("{below}/pyvenv.cfg") else panic("a walk stays inside its folder"))
+}
