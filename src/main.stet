@@ -1,4 +1,4 @@
-// ratchet init | check [FOLDER], or ratchet explain FILE
+// ratchet init | check | update [FOLDER], or ratchet explain FILE
 //
 // The baseline is always at the top of the folder that it covers, so that it can't be compared with
 // some other folder, or with only a part of its own.
@@ -19,6 +19,7 @@ const could_not_run: u8 = 2
 type Command =
   | init(folder: cli.File?, Init)  // save today's scores as the first baseline
   | check(folder: cli.File?)       // list the functions that score more than they're allowed
+  | update(folder: cli.File?)      // check, and then tighten the baseline
   | explain(file: cli.File)        // account for the score of each function in one file
 
 data Init {
@@ -69,6 +70,23 @@ fn check(folder: Path) -> u8 {
   if review.passes() { passed } else { has_offenders }
 }
 
+fn update(folder: Path) -> u8 {
+  // Updates take turns, and each reads the baseline during its own, so that a slow one can't put
+  // back an allowance that a quick one has lowered.
+  path = baseline_path(folder)
+  var message = "", passes = false
+  io.update(path, saved => {
+    current = decode_baseline(path, saved else fail BaselineProblem.missing(path))
+    review = ratchet.review(current, sources.read_project(folder, current.policy.exclude))
+    message = report.offenders(current, review) + report.changes(current, review)
+    passes = review.passes()
+    review.tightened.encode().into_bytes()
+  })
+
+  io.write_stdout(message)
+  if passes { passed } else { has_offenders }
+}
+
 fn explain(file: cli.File) -> u8 {
   functions = sources.read_file(file.path(), file.text())
   io.write_stdout(functions.map(function => report.explanation(function)).join(""))
@@ -79,6 +97,7 @@ fn run(command: Command) -> u8 {
   match command {
     :init(folder, options) => init(project(folder), options)
     :check(folder) => check(project(folder))
+    :update(folder) => update(project(folder))
     :explain(file) => explain(file)
   }
 }

@@ -1,5 +1,7 @@
 // These tests run the real main, and the real Python, on a simulated machine.
-import server/scenarios { CommandResult, read_file, run_command, write_file }
+import server/scenarios {
+  CommandResult, check_all_or_nothing, check_concurrent, read_file, run_command, write_file,
+}
 
 const cart = """
   def total(items, member):
@@ -119,7 +121,7 @@ test "every file that doesn't parse is named, and nothing is saved" with scenari
     saved = read_file(baseline_file)
     write_file("shop/cart.py", "def f(:")
     write_file("shop/till.py", "\ndef f(:")
-    expect run_command("check shop")
+    expect run_command(each("check shop", "update shop"))
       == refused("cart.py:1: invalid syntax\nratchet: till.py:2: invalid syntax")
     expect read_file(baseline_file) == saved
     expect run_command("init").exit_code == 2 and read_file("complexity-baseline.json") is none
@@ -136,7 +138,7 @@ test "init won't replace a baseline" with scenarios {
 }
 
 test "a missing or damaged baseline isn't taken for an empty one" with scenarios {
-  command = "check shop"
+  command = each("check shop", "update shop")
   with_tool(() => {
     expect run_command(command)
       == refused("{baseline_file} is missing, and `ratchet init` makes the first one")
@@ -152,4 +154,69 @@ test "a policy that makes no sense is refused" with scenarios {
   with_tool(() => {
     expect run_command("init shop {options}").exit_code == 2 and read_file(baseline_file) is none
   })
+}
+
+fn simpler(source: Str) -> Text { source.replace(" or item.free", "") }
+
+test "update follows a function, and keeps the ground that it gained" with scenarios {
+  expected = """
+    0 offenders among 2 functions.
+    Updated the baseline:
+      added    pick in cart.py, with an allowance of 1
+      followed total in cart.py to amount in sums.py
+      lowered  amount in sums.py from 5 to 4
+      dropped  clear in cart.py
+    """
+
+  amount = cart.cut_text("def clear").0.replace("total", "amount")
+  with_baseline(() => {
+    write_file("shop/cart.py", "def pick(a, b): return a or b")
+    write_file("shop/sums.py", simpler(amount))
+    expect run_command("update shop") == printed(expected)
+
+    write_file("shop/sums.py", amount)
+    expect run_command("check shop").stdout.contains("amount scores 5, over its allowance of 4\n")
+  })
+}
+
+test "update doesn't excuse an offender" with scenarios {
+  with_baseline(() => {
+    write_file("shop/cart.py", worse(cart))
+    checked = run_command("check shop")
+    expect run_command("update shop") == printed("{checked.stdout}No allowance changed.", 1)
+    expect run_command("check shop") == checked
+  })
+}
+
+test "comments don't change the baseline" with scenarios {
+  with_baseline(() => {
+    saved = read_file(baseline_file)
+    write_file("shop/cart.py", cart.replace("\n", "\n# if a or b:\n"))
+    expect run_command("update shop").exit_code == 0 and read_file(baseline_file) == saved
+  })
+}
+
+test "whatever fails, an update leaves the old baseline or the new one" with scenarios {
+  with_baseline(() => {
+    write_file("shop/cart.py", simpler(cart))
+    write_file("shop/more/till.py", "def pick(a, b): return a or b")
+    check_all_or_nothing("update shop")
+  })
+}
+
+test "whatever fails, init leaves a whole baseline or none" with scenarios {
+  with_tool(() => check_all_or_nothing("init shop"))
+}
+
+test "two commands at once act as if one ran after the other" with scenarios {
+  (first, second) =
+    each(("update", "update"), ("update", "check"), ("check", "update"), ("init", "update"))
+  with_baseline(() => {
+    write_file("shop/cart.py", simpler(cart))
+    check_concurrent("{first} shop", "{second} shop")
+  })
+}
+
+test "of two inits at once, only one saves" with scenarios {
+  with_tool(() => check_concurrent("init shop --floor 9", "init shop"))
 }

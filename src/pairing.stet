@@ -9,6 +9,8 @@ const min_percent_alike = 50
 // All that a function is recognized by.
 pub data Identity { file: Text, name: Text, shape: Shape }
 
+pub fn Identity.full_name(self) -> (Text, Text) { (@file, @name) }
+
 type Resemblance = any_shape | alike | exact
 
 // Each round pairs what the earlier ones left. A file can define a name several times, as for a

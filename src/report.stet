@@ -1,6 +1,6 @@
 // The words that the tool prints.
 import printf
-import ./baseline { Baseline }
+import ./baseline { Baseline, Entry }
 import ./ratchet { Function, Review, Verdict }
 import ./score
 import ./sources { InvalidFile }
@@ -55,10 +55,11 @@ pub fn explanation(function: Function) -> Text {
 // Says where an allowance came from, unless that's obvious.
 fn origin(baseline: Baseline, verdict: Verdict) -> Text {
   entry = baseline.functions[verdict.ancestor else return " as a new function"]
-  now = verdict.function.identity
-  if entry.file == now.file and entry.name == now.name { return "" }
-  ", inherited from {entry.name} in {entry.file}"
+  if entry.identity().full_name() == verdict.function.identity.full_name() { return "" }
+  ", inherited from {title(entry)}"
 }
+
+fn title(entry: Entry) -> Text { "{entry.name} in {entry.file}" }
 
 pub fn offenders(baseline: Baseline, review: Review) -> Text {
   over = review.verdicts.filter(verdict => verdict.offends())
@@ -71,6 +72,31 @@ pub fn offenders(baseline: Baseline, review: Review) -> Text {
 
   text
     + "{over.size.with_noun("offender", "offenders")} among {function_count(review.verdicts.size)}.\n"
+}
+
+// Lists what an update does to the baseline.
+pub fn changes(baseline: Baseline, review: Review) -> Text {
+  var lines = List<Text>()
+  for i, now in review.tightened.functions {
+    ancestor = review.verdicts[i].ancestor else {
+      lines.push("added    {title(now)}, with an allowance of {now.allowance}")
+      continue
+    }
+
+    was = baseline.functions[ancestor]
+    if title(was) != title(now) { lines.push("followed {title(was)} to {title(now)}") }
+    if now.allowance < was.allowance {
+      lines.push("lowered  {title(now)} from {was.allowance} to {now.allowance}")
+    }
+  }
+
+  inherited = Set.of(review.verdicts.filter_map(verdict => verdict.ancestor))
+  for at, was in baseline.functions {
+    if not inherited.has(at) { lines.push("dropped  {title(was)}") }
+  }
+
+  if lines.is_empty() { return "No allowance changed.\n" }
+  "Updated the baseline:\n" + lines.map(line => safe_line("  {line}")).join("")
 }
 
 pub fn first_baseline(baseline: Baseline) -> Text {
