@@ -28,3 +28,26 @@ expect_text err 'no such file or folder'
 
 expect_exit 0 "$PROGRAM" --help
 expect_text out usage
+
+# A project's life: a baseline, a move to an awkward name, a rise and a fall.
+mkdir project
+mv one.py project/
+ln -s .. project/loop
+ln -s nowhere project/link.py
+mkfifo project/pipe.py
+expect_exit 0 "$PROGRAM" init --limit 0 project
+expect_text out 'baseline of 1 function,'
+
+awkward=$(printf 'project/a\033\377\n.py')
+mv project/one.py "$awkward"
+expect_exit 0 "$PROGRAM" update project
+expect_text out 'followed f in one.py to f in a���.py'
+
+printf 'def f(a):\n    if a or b:\n        return 1\n' > "$awkward"
+expect_exit 1 "$PROGRAM" check project
+expect_text out 'f scores 2, over its allowance of 1'
+
+printf 'def f(a):\n    return 1\n' > "$awkward"
+cd project
+expect_exit 0 "$PROGRAM" update
+expect_text out 'from 1 to 0'
