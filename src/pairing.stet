@@ -36,7 +36,14 @@ pub fn pair(before: [Identity], after: [Identity]) -> Pairs {
     }
   }
 
-  var pairs = Pairs(before.size, after.size)
+  // A function that stays where it was is never taken for another, or for a new one.
+  claim every i in 0..before.size {
+    every j in 0..after.size {
+      if stayed(before, i, after, j) { result.ancestors[j] == i }
+    }
+  }
+
+  var pairs = pair_unique_names(before, after)
   for round in Round.all {
     for _, group in unpaired_groups(round, before, after, pairs) {
       match round.resemblance {
@@ -48,6 +55,81 @@ pub fn pair(before: [Identity], after: [Identity]) -> Pairs {
   }
 
   pairs
+}
+
+spec fn has_unique_name(functions: [Identity], at: Int) -> Bool {
+  0 <= at < functions.size and every other in 0..functions.size {
+    other == at or functions[other].full_name() != functions[at].full_name()
+  }
+}
+
+// These two have the same file and name, and no other function does.
+spec fn stayed(before: [Identity], i: Int, after: [Identity], j: Int) -> Bool {
+  has_unique_name(before, i)
+    and has_unique_name(after, j)
+    and before[i].file == after[j].file
+    and before[i].name == after[j].name
+}
+
+// This settles nearly every function in an ordinary run, and leaves the rounds little to group.
+fn pair_unique_names(before: [Identity], after: [Identity]) -> Pairs {
+  claim result.heirs.size == before.size and result.ancestors.size == after.size
+  claim every i in 0..before.size {
+    every j in 0..after.size {
+      if stayed(before, i, after, j) { result.ancestors[j] == i }
+    }
+  }
+
+  (old_positions, new_positions) = (positions(before), positions(after))
+  var pairs = Pairs(before.size, after.size)
+  for heir, function in after {
+    invariant every j in heir..after.size { pairs.ancestors[j] is none }
+    invariant every i in 0..before.size {
+      if pairs.heirs[i] is some(j) { j < heir and before[i].full_name() == after[j].full_name() }
+    }
+
+    invariant every i in 0..before.size {
+      every j in 0..heir {
+        if stayed(before, i, after, j) { pairs.ancestors[j] == i }
+      }
+    }
+
+    name = function.full_name()
+    if old_positions.get(name) is some(:only(ancestor))
+        and new_positions.get(name) is some(:only(_)) {
+      pairs.offer(ancestor, heir)
+    }
+  }
+
+  pairs
+}
+
+type Position = only(Size) | several
+
+fn positions(functions: [Identity]) -> Map<(Text, Text), Position> {
+  claim every name, position in result {
+    if position is :only(at) { at < functions.size and functions[at].full_name() == name }
+  }
+
+  claim every at, function in functions {
+    if has_unique_name(functions, at) { result.get(function.full_name()) == Position.only(at) }
+  }
+
+  var found = Map<(Text, Text), Position>()
+  for at, function in functions {
+    invariant every seen, _ in found {
+      any i in 0..at { functions[i].full_name() == seen }
+    }
+
+    invariant every i in 0..at {
+      if has_unique_name(functions, i) { found.get(functions[i].full_name()) == Position.only(i) }
+    }
+
+    name = function.full_name()
+    found[name] = if found.has(name) { :several } else { :only(at) }
+  }
+
+  found
 }
 
 data Candidate { at: Size, shape: Shape }

@@ -53,6 +53,16 @@ pub fn review(baseline: Baseline, functions: [Function]) -> Review {
     entry.identity() == functions[i].identity and entry.allowance <= result.verdicts[i].allowance
   }
 
+  // The same, as someone who compares the two files would see it, and without trusting the pairing.
+  claim every i, was in baseline.functions {
+    every j, now in result.tightened.functions {
+      if is_only_entry(baseline.functions, i, was)
+          and is_only_entry(result.tightened.functions, j, was) {
+        now.allowance <= was.allowance
+      }
+    }
+  }
+
   // **Tight, but fair.** It leaves no slack above the floor, and takes no points that are in use.
   claim every i, entry in result.tightened.functions {
     entry.allowance <= max(functions[i].score(), baseline.policy.floor)
@@ -67,6 +77,13 @@ pub fn review(baseline: Baseline, functions: [Function]) -> Review {
   verdicts = List.filled_by(functions.size, i => judge(baseline, functions[i], pairs.ancestors[i]))
   entries = verdicts.map(verdict => verdict.tightened(baseline.policy.floor))
   Review { verdicts, tightened: Baseline { policy: baseline.policy, functions: entries } }
+}
+
+// The entry at this position has the file and name of `wanted`, and no other entry does.
+spec fn is_only_entry(entries: [Entry], at: Int, wanted: Entry) -> Bool {
+  every i, entry in entries {
+    (entry.file == wanted.file and entry.name == wanted.name) == (i == at)
+  }
 }
 
 fn judge(baseline: Baseline, function: Function, ancestor: Size?) -> Verdict {
