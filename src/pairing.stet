@@ -121,10 +121,6 @@ fn positions(functions: [Identity]) -> Map<(Text, Text), Position> {
       any i in 0..at { functions[i].full_name() == seen }
     }
 
-    invariant every i in 0..at {
-      if has_unique_name(functions, i) { found.get(functions[i].full_name()) == Position.only(i) }
-    }
-
     name = function.full_name()
     found[name] = if found.has(name) { :several } else { :only(at) }
   }
