@@ -10,6 +10,16 @@
 2. Comments never affect a score.
 3. Updating the baseline never raises an allowance.
 4. One old function passes its allowance to at most one new function.
-5. A function that's only moved or renamed keeps its allowance.
+5. A function that's only moved or renamed keeps its allowance, unless its old or new name pairs with another function in the same file.
 6. A check passes only if it read every file, and no function scores more than its allowance.
 7. A run that fails or is killed never leaves a damaged baseline, or one made from part of the code.
+
+## Other rules
+- Only a `def`'s body is scored. Code outside any function isn't, and an inner function's decorators and defaults count toward the function around it.
+- Only regular files that end in .py are read. Hidden files and folders, virtual environments (folders with a pyvenv.cfg) and symbolic links are skipped.
+- If any file doesn't parse, every such file is named, and nothing is judged or saved.
+- `init` never replaces a baseline, and `check` and `update` refuse one that's missing or damaged.
+- `update` tightens even if there are offenders. They keep the allowance that they're over, and it exits with 1.
+- `update` records a new function at its score (or the floor), so the limit is only its allowance until then.
+- `update` drops the allowance of a function that's gone. If the function comes back, it's new.
+- Functions with exactly the same structure can't be told apart once they're both moved and renamed, and pair in the order of their files and lines.
