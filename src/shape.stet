@@ -1,6 +1,5 @@
 // A small fingerprint of a function's structure, by which it's recognized under another name.
 // Baselines hold these, so the way that they're worked out mustn't change.
-import arrays
 import fnv
 import splitmix
 
@@ -19,7 +18,10 @@ pub fn Shape.of(structure: Str) -> Shape {
     for edit slot in lowest { slot = min(slot, splitmix.next(edit state)) }
   }
 
-  Shape { digest: fnv.hash_64(structure).be_bytes(), sketch: arrays.map(lowest, n => u8.wrap(n)) }
+  // One byte of each is enough, since two that differ then agree only once in 256 times.
+  var sketch = [u8(0); slots]
+  for slot, hash in lowest { sketch[slot] = u8.wrap(hash) }
+  Shape { digest: fnv.hash_64(structure).be_bytes(), sketch }
 }
 
 // Hashes each run of neighboring words. A phrase gets a new hash each time it recurs, so that ten
