@@ -51,7 +51,23 @@ billing.py:1: amount scores 5, over its allowance of 4, inherited from total in 
 | A chain of `and`s or of `or`s, however long | 1 |
 | Each `and` chain inside an `or`, or the reverse | 1 |
 
-What's inside a branch, a loop, a handler, a case, a comprehension or a lambda is one level deeper. `with`, `try` and `finally` add nothing. A function inside another has its own score and allowance.
+Parentheses and `not` don't end a chain, but anything else does, such as a call. `with`, `try`, `finally`, `lambda` and `class` cost nothing.
+
+A function's body is at depth 0. Only some parts of a construct are deeper than the construct itself:
+
+| Construct | At its own depth | One level deeper |
+|-|-|-|
+| `if`, `elif`, `while` | The condition | Each block, including the `else` block |
+| `for` | The target, and what it loops over | The body and the `else` block |
+| `try` | The body, the `finally` block, and the types that an `except` names | Each `except` block, and the `else` block |
+| `match` | The subject | Each case's guard and block |
+| `a if b else c` | `b` | `a` and `c` |
+| A comprehension's `for` | The target, what it loops over, and its `if` filters | The next `for`, or after the last one, the element |
+| `lambda` | The defaults | The body |
+| `with`, an inner `class` | All of it | |
+| An inner `def` | The decorators, defaults and annotations | |
+
+So both comprehensions in `[x for x in a if any(y for y in x)]` are at depth 0, while in `[any(y for y in x) for x in a]` the inner one is at depth 1. The `async` forms and `except*` count as the plain ones do. The body of an inner `def` has its own score and allowance, and starts again at depth 0.
 
 ## Pairing
 A function takes the allowance of the first of these that the baseline still has unpaired:

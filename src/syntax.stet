@@ -18,7 +18,7 @@ pub type Construct =
   | and_inside_or
   | or_inside_and
 
-// One place where a construct is used. `nesting` counts the branches, loops and lambdas around it.
+// One place where a construct is used. `nesting` is its depth, as README.md defines that.
 pub data Mark { construct: Construct, line: u32, nesting: u16 }
 
 pub data Outline {

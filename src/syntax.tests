@@ -73,6 +73,67 @@ test "expressions nest too" {
   ]
 }
 
+// Puts a construct where the body has a ?, and returns the depth that it's found at.
+fn depth_of_part(body: Str) -> Int {
+  marks = marks_in(body.replace("?", "(p or q)"))
+  [probe] = marks.filter(mark => mark.contains("or_chain")) else panic("the body has one ?")
+  probe.cut_last(' ').1?.to_int() else panic("a mark ends with its depth")
+}
+
+// README.md's table of depths, part by part. Saved baselines hold scores that depend on these.
+test depth_of_part {
+  "if ?: pass"                         => 0
+  "if a: ?"                            => 1
+  "if a: pass\nelif ?: pass"           => 0
+  "if a: pass\nelif b: ?"              => 1
+  "if a: pass\nelse: ?"                => 1
+  "if a: pass\nelif b: pass\nelse: ?"  => 1
+  "while ?: pass"                      => 0
+  "while a: ?"                         => 1
+  "while a: pass\nelse: ?"             => 1
+  "for a[?] in b: pass"                => 0
+  "for a in ?: pass"                   => 0
+  "for a in b: ?"                      => 1
+  "for a in b: pass\nelse: ?"          => 1
+  "try: ?\nexcept E: pass"             => 0
+  "try: pass\nexcept ?: pass"          => 0
+  "try: pass\nexcept E: ?"             => 1
+  "try: pass\nexcept E: pass\nelse: ?" => 1
+  "try: pass\nfinally: ?"              => 0
+  "match ?:\n case 1: pass"            => 0
+  "match a:\n case 1 if ?: pass"       => 1
+  "match a:\n case 1: ?"               => 1
+  "a if ? else c"                      => 0
+  "? if b else c"                      => 1
+  "a if b else ?"                      => 1
+  "[a for a[?] in b]"                  => 0
+  "[a for a in ?]"                     => 0
+  "[a for a in b if ?]"                => 0
+  "[? for a in b]"                     => 1
+  "\{?: a for a in b}"                 => 1
+  "[a for b in c for a in ?]"          => 1
+  "[a for b in c if ? for a in b]"     => 0
+  "[a for b in c for a in b if ?]"     => 1
+  "[? for b in c for a in b]"          => 2
+  "lambda a=?: b"                      => 0
+  "lambda: ?"                          => 1
+  "with ?: pass"                       => 0
+  "with a: ?"                          => 0
+  "class C(?): pass"                   => 0
+  "class C: ?"                         => 0
+  "@?\ndef g(): pass"                  => 0
+  "def g(a=?): pass"                   => 0
+  "def g(a: ?): pass"                  => 0
+  "def g() -> ?: pass"                 => 0
+}
+
+test "a comprehension is deeper in another's element, but not in its filter" {
+  expect marks_in("[x for x in a if any(y for y in x)]")
+    == ["2 comprehension_for 0", "2 comprehension_if 0", "2 comprehension_for 0"]
+  expect marks_in("[any(y for y in x) for x in a]")
+    == ["2 comprehension_for 0", "2 comprehension_for 1"]
+}
+
 test "a condition is marked where it starts and where its operator changes" {
   expect marks_in("a and b and (c and d)") == ["2 and_chain 0"]
   expect marks_in("a or b and c") == ["2 or_chain 0", "2 and_inside_or 0"]
