@@ -1,44 +1,160 @@
-// Python for other tests to read.
+// Python for other tests to read, along with what README.md says that it costs.
+import random
 
-// Each piece is valid wherever a statement is. `points` and `levels_charged` are from the table in
-// README.md: a piece costs its points, and `levels_charged` more for each level that it's inside.
-// If it `opens` a block, the pieces after it go in that block, `deeper` levels down.
-pub table Piece | code: Str                                     | points: Int | levels_charged: Int | opens: Bool | deeper: Int {
-  call          | "x = g(a, '# if')"                            | 0           | 0                   | false       | 0
-  condition     | "x = (a and\nb and c)"                        | 1           | 0                   | false       | 0
-  mixed         | "x = (a or\nb and not c)"                     | 2           | 0                   | false       | 0
-  choice        | "x = (a\nif b\nelse c)"                       | 1           | 1                   | false       | 0
-  comprehension | "x = [a for b in c\nfor a in b\nif a]"        | 4           | 2                   | false       | 0
-  cases         | "match a:\n case 1 if b: pass\n case _: pass" | 2           | 1                   | false       | 0
-  if_block      | "if a:"                                       | 1           | 1                   | true        | 1
-  elif_block    | "if a: pass\nelif b:"                         | 2           | 1                   | true        | 1
-  else_block    | "if a: pass\nelse:"                           | 2           | 1                   | true        | 1
-  for_block     | "for a in b:"                                 | 1           | 1                   | true        | 1
-  while_block   | "while a or b:"                               | 2           | 1                   | true        | 1
-  except_block  | "try: pass\nexcept E:"                        | 1           | 1                   | true        | 1
-  with_block    | "with a:"                                     | 0           | 0                   | true        | 0
-  end_block     | "pass"                                        | 0           | 0                   | false       | 0
+// The two tables below hold templates, in which these characters are special:
+//   S E    a hole for any statements, or for any expression
+//   C      a hole for an expression that's still part of the same condition
+//   F K B  the name of a new function, the name of a new class, and a hole for its body
+//   $ !    this line pays 1 and its depth, or just 1
+//   & |    this line pays 1 for an `and` or an `or`, unless that continues a chain of its own kind
+//   ^      what comes next is one level deeper
+table Statement | template: Str {
+  assignment    | "x = E"
+  returned      | "return E"
+  docstring     | "'# if a:'\nS"
+  two           | "S\nS"
+  three         | "S\nS\nS"
+  if_alone      | "$if E:\n ^S"
+  if_else       | "$if E:\n ^S\n!else:\n ^S"
+  if_elif       | "$if E:\n ^S\n!elif E:\n ^S"
+  if_elif_else  | "$if E:\n ^S\n!elif E:\n ^S\n!elif E:\n ^S\n!else:\n ^S"
+  one_line_else | "$if E: x = ^E\n!else: x = ^E"
+  for_alone     | "$for a in E:\n ^S"
+  for_else      | "$for a[E] in E:\n ^S\n!else:\n ^S"
+  async_for     | "$async for a in E:\n ^S\n!else:\n ^S"
+  while_alone   | "$while E:\n ^S"
+  while_else    | "$while E:\n ^S\n!else:\n ^S"
+  try_except    | "try:\n S\n$except E as e:\n ^S\n$except:\n ^S"
+  try_else      | "try:\n S\n$except E:\n ^S\n!else:\n ^S\nfinally:\n S"
+  try_group     | "try:\n S\n$except* E:\n ^S\n!else:\n ^S"
+  try_finally   | "try:\n S\nfinally:\n S"
+  match_cases   | "$match E:\n case 1 if !^E:\n  ^S\n case _:\n  ^S"
+  with_block    | "with E as a:\n S"
+  async_with    | "async with E:\n S"
+  inner_def     | "def F():\n B"
+  decorated_def | "@E\ndef F(a: E = E) -> E:\n B"
+  async_def     | "async def F(*, a=E):\n B"
+  inner_class   | "class K:\n B"
+  derived_class | "@E\nclass K(E):\n B"
 }
 
-pub data Sample { source: Text, score: Int }
+table Expression | template: Str {
+  call           | "g(E, '# if',\nkey=E)"
+  comparison     | "(E <\nE)"
+  awaited        | "(await E)"
+  negation       | "(not C)"
+  and_chain      | "(&C and\nC)"
+  long_and_chain | "(&C and C and\nC)"
+  or_chain       | "(|C or\nC)"
+  choice         | "(^E\nif $E\nelse ^E)"
+  lambda         | "(lambda a=E:\n^E)"
+  list           | "[^E for $a in E]"
+  filtered_set   | "\{^E\nfor $a in E\nif !E if !E}"
+  dictionary     | "\{^E: ^E\nasync for $a in E}"
+  two_loops      | "(^^E for $b in E if !E\nfor ^$a in ^E\nif !^E)"
+}
 
-// Writes a function, and works out its score without parsing it.
-pub fn function(name: Str, pieces: [Piece]) -> Sample {
-  var source = "def {name}(a, b, c):\n  pass\n", score = 0, open = List<Piece>()
+// Picks a function's body, which is made of about `size` templates.
+pub data Body { seed: u32, size: u8 }
 
-  // Python allows 100 levels of indentation.
-  for piece in pieces.first_items(90) {
-    indent = "  ".repeat(open.size + 1)
-    for line in piece.code.lines() { source.add("{indent}{line}\n") }
-    score += piece.points + piece.levels_charged * open.sum(block => block.deeper)
-    if piece is :end_block { _ = open.pop() }
-    if piece.opens {
-      source.add("{indent}  pass\n")
-      open.push(piece)
-    }
+pub data Charge { line: Int, points: Int }
+pub data Account { name: Text, line: Int, charges: List<Charge> = [] }
+
+pub fn Account.score(self) -> Int { @charges.sum(charge => charge.points) }
+
+// The first account is the outer function's, and those of the functions inside it follow.
+pub data Sample { source: Text, accounts: List<Account> }
+
+// Writes a function, and works out what it costs without parsing it.
+pub fn function(name: Str, body: Body) -> Sample {
+  var writer = Writer {
+    rng: random.new(body.seed),
+    source: "def {name}(a, b, c):\n ",
+    line: 2,
+    accounts: [Account { name, line: 1 }],
   }
 
-  Sample { source, score }
+  writer.write_statements(Place { account: 0, scope: name, indent: " " }, body.size)
+  Sample { source: writer.source + "\n", accounts: writer.accounts }
+}
+
+type Writer { rng: random.Rng, source: Text, line: Int, accounts: List<Account> }
+
+// What's around a hole.
+data Place { account: Size, scope: Text, indent: Text, depth: Int = 0, chain: u8? = none }
+
+fn Writer.write_statements(edit self, place: Place, size: Int) {
+  if size == 0 { return @source.add("pass") }
+  @write(Statement.all[@rng.below(Statement.all.size)].template, place, size - 1)
+}
+
+fn Writer.write_expression(edit self, place: Place, size: Int) {
+  if size == 0 { return @source.add("a") }
+  @write(Expression.all[@rng.below(Expression.all.size)].template, place, size - 1)
+}
+
+// Shares `size` out among the template's holes. Most goes to statements, so that they nest.
+fn Writer.draw_sizes(edit self, template: Str, size: Int) -> List<Int> {
+  holes = template.bytes.filter(symbol => symbol is 'S' | 'B' | 'E' | 'C')
+  var weights = List<F64>(), sizes = List.filled(holes.size, 0)
+  for hole in holes {
+    weights.push(F64(1 + @rng.below(if hole is 'S' | 'B' { 30 } else { 8 })))
+  }
+
+  for _ in 0..size {
+    sizes[@rng.weighted(weights) else panic("every template has a hole")] += 1
+  }
+
+  sizes
+}
+
+fn Writer.write(edit self, template: Str, place: Place, size: Int) {
+  var sizes = @draw_sizes(template, size), body = place, chain = place.chain, deeper = 0
+  for i, line in template.lines() {
+    if i > 0 {
+      @source.add("\n{place.indent}")
+      @line += 1
+    }
+
+    indent = place.indent + " ".repeat(line.size - line.trim_start().size)
+    for symbol in line.bytes {
+      here = Place { ..place, indent, depth: place.depth + deeper, chain: none }
+      deeper = if symbol == '^' { deeper + 1 } else { 0 }
+      share = if symbol is 'S' | 'B' | 'E' | 'C' { sizes.remove(0) } else { 0 }
+      match symbol {
+        '^' => {}
+        'S' => @write_statements(here, share)
+        'B' => @write_statements(Place { ..body, indent }, share)
+        'E' => @write_expression(here, share)
+        'C' => @write_expression(Place { ..here, chain }, share)
+        'F' => body = @open_function(here)
+        'K' => body = @open_class(here)
+        '$' => @charge(here, 1 + here.depth)
+        '!' => @charge(here, 1)
+        '&' | '|' => {
+          if chain != symbol { @charge(here, 1) }
+          chain = symbol
+        }
+        else => @source.push_char(Char(symbol))
+      }
+    }
+  }
+}
+
+fn Writer.open_function(edit self, place: Place) -> Place {
+  @source.add("inner{@line}")
+  name = "{place.scope}.inner{@line}"
+  @accounts.push(Account { name, line: @line })
+  Place { account: @accounts.size - 1, scope: name, indent: place.indent }
+}
+
+fn Writer.open_class(edit self, place: Place) -> Place {
+  @source.add("Inner{@line}")
+  Place { ..place, scope: "{place.scope}.Inner{@line}" }
+}
+
+fn Writer.charge(edit self, place: Place, points: Int) {
+  @accounts[place.account].charges.push(Charge { line: @line, points })
 }
 
 pub table Comment | code: Str {

@@ -1,16 +1,35 @@
-import ./samples { Comment, Piece }
+import ./samples { Body, Charge, Comment }
 import ./syntax { Syntax }
 
 fn marks_of(source: Str) -> List<Mark> { Syntax.outlines(source)[0].marks }
 
-test "a score is what the table in README.md says" (pieces: List<Piece>) {
-  sample = samples.function("f", pieces)
-  expect total(marks_of(sample.source)) == sample.score
+fn sorted(charges: [Charge]) -> List<Charge> {
+  charges.sorted_by(charge => (charge.line, charge.points))
 }
 
-test "comments never affect a score" (pieces: List<Piece>, comments: List<Comment>) {
-  sample = samples.function("f", pieces)
-  expect total(marks_of(samples.with_comments(sample.source, comments))) == sample.score
+test "each function pays what the tables in README.md say, on the right lines" (body: Body) {
+  sample = samples.function("f", body)
+  found = Syntax.outlines(sample.source)
+  expect found.map(outline => outline.name) == sample.accounts.map(account => account.name)
+  for i, account in sample.accounts {
+    charges = found[i].marks.map(mark => Charge { line: mark.line, points: points(mark) })
+    expect sorted(charges) == sorted(account.charges)
+    expect found[i].line == account.line and total(found[i].marks) == account.score()
+  }
+}
+
+test "comments never affect a score" (body: Body, comments: List<Comment>) {
+  sample = samples.function("f", body)
+  found = Syntax.outlines(samples.with_comments(sample.source, comments))
+  expect found.map(outline => total(outline.marks))
+    == sample.accounts.map(account => account.score())
+}
+
+// Python allows 100 levels of indentation, which drawn functions don't come near.
+test "every level of a very deep function is paid for" {
+  blocks = ["if a:", "for a in b:", "while a:"]
+  body = List.filled_by(90, depth => "{" ".repeat(depth + 1)}{blocks[depth % 3]}\n").join("")
+  expect total(marks_of("def f():\n{body}{" ".repeat(91)}pass")) == 90 * 91 / 2
 }
 
 test "an account has one item for each line that costs something" {

@@ -1,16 +1,20 @@
-import ./samples { Comment, Piece }
+import ./samples { Body, Comment }
 import ./syntax { Syntax }
 
-fn shape_of(source: Str) -> Shape { Shape.of(Syntax.outlines(source)[0].structure) }
+fn shapes_of(source: Str) -> List<Shape> {
+  Syntax.outlines(source).map(outline => Shape.of(outline.structure))
+}
+
+fn shape_of(source: Str) -> Shape { shapes_of(source)[0] }
 
 test "names, literals, docstrings and surroundings aren't part of a shape" {
   expect shape_of("def f(a):\n if a > 1: return g(a.x)")
     == shape_of("class C:\n @cached\n def h(self, b):\n  'Doc'\n  if b > 2:\n   return k(b.y)")
 }
 
-test "comments aren't part of a shape" (pieces: List<Piece>, comments: List<Comment>) {
-  source = samples.function("f", pieces).source
-  expect shape_of(samples.with_comments(source, comments)) == shape_of(source)
+test "comments aren't part of a shape" (body: Body, comments: List<Comment>) {
+  source = samples.function("f", body).source
+  expect shapes_of(samples.with_comments(source, comments)) == shapes_of(source)
 }
 
 test "indenting a statement changes the digest" {
