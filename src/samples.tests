@@ -60,6 +60,10 @@ pub data Body { seed: u32, size: u8 }
 pub data Charge { line: Int, points: Int }
 pub data Account { name: Text, line: Int, charges: List<Charge> = [] }
 
+pub fn sorted(charges: [Charge]) -> List<Charge> {
+  charges.sorted_by(charge => (charge.line, charge.points))
+}
+
 pub fn Account.score(self) -> Int { @charges.sum(charge => charge.points) }
 
 // The first account is the outer function's, and those of the functions inside it follow.

@@ -30,12 +30,22 @@ pub fn itemize(marks: [Mark]) -> List<Item> {
   // **It adds up.** The items make the score, and each item's reasons make its points.
   claim result.sum(item => item.points) == total(marks)
   claim every item in result { item.points == item.marks.sum(mark => points(mark)) }
+
+  // **It's this function's.** The reasons are its marks, each once, in order and on its own line.
+  claim result.flat_map(item => item.marks) == marks
   claim every item in result {
-    every mark in item.marks { mark.line == item.line }
+    not item.marks.is_empty() and every mark in item.marks { mark.line == item.line }
+  }
+
+  // No line is split between two items, given that Python lists the marks in order.
+  claim if every i in 1..marks.size { marks[i - 1].line <= marks[i].line } {
+    every i in 1..result.size { result[i - 1].line < result[i].line }
   }
 
   var items = List<Item>()
-  for mark in marks {
+  for at, mark in marks {
+    invariant items.flat_map(item => item.marks) == marks[..at]
+
     if items.last()?.line != mark.line {
       items.push(Item { line: mark.line, points: 0, marks: [] })
     }

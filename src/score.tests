@@ -3,17 +3,14 @@ import ./syntax { Syntax }
 
 fn marks_of(source: Str) -> List<Mark> { Syntax.outlines(source)[0].marks }
 
-fn sorted(charges: [Charge]) -> List<Charge> {
-  charges.sorted_by(charge => (charge.line, charge.points))
-}
-
 test "each function pays what the tables in README.md say, on the right lines" (body: Body) {
   sample = samples.function("f", body)
   found = Syntax.outlines(sample.source)
   expect found.map(outline => outline.name) == sample.accounts.map(account => account.name)
   for i, account in sample.accounts {
     charges = found[i].marks.map(mark => Charge { line: mark.line, points: points(mark) })
-    expect sorted(charges) == sorted(account.charges)
+    expect samples.sorted(charges) == samples.sorted(account.charges)
+    expect found[i].marks.map(mark => mark.line).is_sorted()
     expect found[i].line == account.line and total(found[i].marks) == account.score()
   }
 }
