@@ -19,7 +19,7 @@ pub type Construct =
   | or_inside_and
 
 // One place where a construct is used. `nesting` is its depth, as README.md defines that.
-pub data Mark { construct: Construct, line: u32, nesting: u16 }
+pub data Mark { construct: Construct, line: u32, nesting: u32 }
 
 pub data Outline {
   name: Text,  // with the classes and functions around it, as in Cart.total

@@ -149,6 +149,11 @@ test "a chain deeper than Python's stack is read" {
   expect marks_in("if a: pass\n" + "elif a: pass\n".repeat(1500)).size == 1501
 }
 
+// Python limits the depth of blocks and brackets, but not the loops of one comprehension.
+test "a comprehension of 70,000 loops is read" {
+  expect marks_in("[a {"for a in b ".repeat(70_000)}]").last() == "2 comprehension_for 69999"
+}
+
 test "a file's own encoding and line endings are followed" {
   latin_1 = concat(["# coding: latin-1\ndef caf", [0xe9], "(): pass"])
   expect Syntax.outlines(latin_1)[0].name == "café"
