@@ -69,6 +69,11 @@ pub fn review(baseline: Baseline, functions: [Function]) -> Review {
       and entry.allowance >= min(functions[i].score(), result.verdicts[i].allowance)
   }
 
+  // **The floor.** No allowance is lowered past it, and one that's already under it stays as it is.
+  claim every i, entry in result.tightened.functions {
+    entry.allowance >= baseline.policy.floor or entry.allowance == result.verdicts[i].allowance
+  }
+
   pairs = pairing.pair(
     baseline.functions.map(entry => entry.identity()),
     functions.map(function => function.identity),

@@ -41,6 +41,12 @@ test "tightening stops at the floor" {
   expect allowances(review(baseline, [function("f", 0), function("g", 0)]).tightened) == [3, 3]
 }
 
+test "a new function is recorded at the floor, and may then grow to it" {
+  next = review(start([], floor: 3), [function("f", 1)]).tightened
+  expect allowances(next) == [3]
+  expect review(next, [function("f", 3)]).passes() and not review(next, [function("f", 4)]).passes()
+}
+
 test "a floor that's raised by hand raises no allowance" {
   var baseline = start([function("f", 1)])
   baseline.policy.floor = 8
