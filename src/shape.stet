@@ -38,7 +38,16 @@ fn phrases(structure: Str) -> List<u64> {
   hashes
 }
 
+// The share of the slots in which two sketches agree, as a percentage that's rounded down.
+pub spec fn likeness(one: Shape, other: Shape) -> Int {
+  claim 0 <= result <= 100
+
+  range_list(0, slots).count(slot => one.sketch[slot] == other.sketch[slot]) * 100 / slots
+}
+
 pub fn Shape.percent_alike(self, other: Shape) -> Int {
+  claim result == likeness(self, other) and result == likeness(other, self)
+
   var agreeing = u8(0)
   for slot in 0..slots {
     if @sketch[slot] == other.sketch[slot] { agreeing += 1 }

@@ -35,3 +35,46 @@ test "likeness follows the share of phrases in common" {
 test "repeating a statement many times makes another shape" {
   expect Shape.of("a b c ".repeat(2)).percent_alike(Shape.of("a b c ".repeat(40))) < 20
 }
+
+// Lists each run of three words, and the two shorter ones at the start, without hashing them.
+fn plain_phrases(source: Str) -> List<Text> {
+  words = Syntax.outlines(source)[0].structure.words().list()
+  List.filled_by(words.size, at => words[max(at - 2, 0)..at + 1].join(" "))
+}
+
+// Of all the phrases that either function has, the percentage that both have.
+fn exact_likeness(one: Str, other: Str) -> Int {
+  var unmatched = plain_phrases(other), common = 0, all = unmatched.size
+  for phrase in plain_phrases(one) {
+    if unmatched.find(phrase) is some(at) {
+      unmatched.swap_remove(at)
+      common += 1
+    } else {
+      all += 1
+    }
+  }
+
+  100 * common / all
+}
+
+// An estimate is sometimes far out, so this looks at many. The seeds are fixed for that reason.
+test "on drawn Python, 19 estimates of likeness in 20 are within 10 points" {
+  var errors = List<Int>(), tenths = Set<Int>()
+  for seed in 0..200 {
+    // The two start alike, and then each has its own ending.
+    start = samples.function("f", Body { seed: u32(seed), size: u8(seed % 40) }).source
+    (one, other) = (start + ending(1000 + seed, seed % 7), start + ending(2000 + seed, seed % 11))
+    exact = exact_likeness(one, other)
+    errors.push(shape_of(one).percent_alike(shape_of(other)) - exact)
+    tenths.add(exact / 10)
+  }
+
+  expect every tenth in 0..10 { tenths.has(tenth) }
+  expect errors.count(error => error.abs() > 10) <= errors.size / 20
+  expect errors.sum().abs() <= errors.size  // On average, it's out by at most one point.
+}
+
+fn ending(seed: Int, size: Int) -> Text {
+  source = samples.function("f", Body { seed: u32(seed), size: u8(size) }).source
+  source.cut('\n').1 else panic("a function has a body")
+}
