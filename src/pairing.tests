@@ -1,3 +1,6 @@
+import ./samples { Body }
+import ./syntax { Syntax }
+
 type Few = u8 where it <= 2
 type Version = u8 where it <= 8
 
@@ -43,13 +46,22 @@ fn identities(drawn: [Drawn]) -> List<Identity> {
   drawn.map(one => function("{one.file}.py", "f{one.name}", one.version))
 }
 
+fn slow_percent(one: Shape, other: Shape) -> Int {
+  var differing = 0
+  for slot, byte in one.sketch {
+    if byte != other.sketch[slot] { differing += 1 }
+  }
+
+  100 * (one.sketch.size - differing) / one.sketch.size
+}
+
 // Ranks every possible pair as README.md does, and takes them from the best down.
 fn slow_ancestors(before: [Identity], after: [Identity]) -> List<Size?> {
   var ranked = List<(Int, Int, Size, Size)>()
   for old_at, was in before {
     for new_at, now in after {
       (file, name) = (was.file == now.file, was.name == now.name)
-      (exact, percent) = (was.shape == now.shape, was.shape.percent_alike(now.shape))
+      (exact, percent) = (was.shape == now.shape, slow_percent(was.shape, now.shape))
       alike = percent >= 50
       reasons = [file and name, name and exact, file and exact, exact, name and alike, alike]
       if reasons.find(true) is some(rank) { ranked.push((rank, -percent, new_at, old_at)) }
@@ -75,6 +87,36 @@ test "pairing matches a slow model" (
     for edit one in after { one.name += "_new" }
   }
 
+  expect ancestors(before, after) == slow_ancestors(before, after)
+}
+
+// Three functions in nine versions each. The later a version is, the more has been added to it, so
+// some are on each side of 50% alike.
+fn real_shapes(seed: u16) -> List<List<Shape>> {
+  List.filled_by(3, family => List.filled_by(9, version => {
+    start = Body { seed: u32(Int(seed) + family), size: 12 }
+    source = samples.edited(start, Body { seed: u32(Int(seed) + 3 + version), size: u8(version) })
+    Shape.of(Syntax.outlines(source)[0].structure)
+  }))
+}
+
+fn real_identities(drawn: [(Drawn, Few)], shapes: [List<Shape>], prefix: Str) -> List<Identity> {
+  drawn.map(((one, family)) => Identity {
+    file: "{one.file}.py",
+    name: "{prefix}{one.name}",
+    shape: shapes[family][one.version],
+  })
+}
+
+test "pairing matches the slow model on the fingerprints of drawn Python" (
+  seed: u16,
+  old_drawn: List<(Drawn, Few)>,
+  new_drawn: List<(Drawn, Few)>,
+  renames_all: Bool,
+) {
+  shapes = real_shapes(seed)
+  before = real_identities(old_drawn, shapes, "f")
+  after = real_identities(new_drawn, shapes, if renames_all { "g" } else { "f" })
   expect ancestors(before, after) == slow_ancestors(before, after)
 }
 

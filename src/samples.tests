@@ -82,6 +82,12 @@ pub fn function(name: Str, body: Body) -> Sample {
   Sample { source: writer.source + "\n", accounts: writer.accounts }
 }
 
+// Writes a function that has had more statements added at its end.
+pub fn edited(start: Body, ending: Body) -> Text {
+  added = function("f", ending).source.cut('\n').1 else panic("a function has a body")
+  function("f", start).source + added
+}
+
 type Writer { rng: random.Rng, source: Text, line: Int, accounts: List<Account> }
 
 // What's around a hole.

@@ -61,9 +61,9 @@ fn exact_likeness(one: Str, other: Str) -> Int {
 test "on drawn Python, 19 estimates of likeness in 20 are within 10 points" {
   var errors = List<Int>(), tenths = Set<Int>()
   for seed in 0..200 {
-    // The two start alike, and then each has its own ending.
-    start = samples.function("f", Body { seed: u32(seed), size: u8(seed % 40) }).source
-    (one, other) = (start + ending(1000 + seed, seed % 7), start + ending(2000 + seed, seed % 11))
+    start = Body { seed: u32(seed), size: u8(seed % 40) }
+    one = samples.edited(start, Body { seed: u32(1000 + seed), size: u8(seed % 7) })
+    other = samples.edited(start, Body { seed: u32(2000 + seed), size: u8(seed % 11) })
     exact = exact_likeness(one, other)
     errors.push(shape_of(one).percent_alike(shape_of(other)) - exact)
     tenths.add(exact / 10)
@@ -72,9 +72,4 @@ test "on drawn Python, 19 estimates of likeness in 20 are within 10 points" {
   expect every tenth in 0..10 { tenths.has(tenth) }
   expect errors.count(error => error.abs() > 10) <= errors.size / 20
   expect errors.sum().abs() <= errors.size  // On average, it's out by at most one point.
-}
-
-fn ending(seed: Int, size: Int) -> Text {
-  source = samples.function("f", Body { seed: u32(seed), size: u8(size) }).source
-  source.cut('\n').1 else panic("a function has a body")
 }
