@@ -1,6 +1,8 @@
 // Works out which function in the baseline became which function in the code.
+part proofs/pairing
+
 import ./pairs { Pairs }
-import ./shape { Shape }
+import ./shape { Shape, likeness }
 
 // On Python's standard library, nine in ten branching functions stay this alike when a statement
 // is replaced, and one in a hundred is this alike to any of a hundred from other files.
@@ -43,18 +45,57 @@ pub fn pair(before: [Identity], after: [Identity]) -> Pairs {
     }
   }
 
-  var pairs = pair_unique_names(before, after)
-  for round in Round.all {
-    for _, group in unpaired_groups(round, before, after, pairs) {
-      match round.resemblance {
-        :exact => pair_in_order(group, edit pairs)
-        :alike => pair_closest(group, min_percent_alike, edit pairs)
-        :any_shape => pair_closest(group, 0, edit pairs)
-      }
+  // **No stranger inherits.**
+  claim every j, ancestor in result.ancestors {
+    if ancestor is some(i) { closeness(before[i], after[j]) > 0 }
+  }
+
+  // **The closest pair first.** Two that match are only kept apart if one of them has a partner
+  // that's at least as close.
+  claim every i in 0..before.size {
+    every j in 0..after.size {
+      if closeness(before[i], after[j]) > 0 { is_settled(before, i, after, j, result) }
     }
   }
 
+  var pairs = pair_unique_names(before, after)
+  for done, round in Round.all {
+    invariant is_fair(before, after, pairs)
+    invariant unpaired_are_below(8000 - 1000 * done, before, after, pairs)
+
+    pair_round(round, before, after, edit pairs)
+  }
+
   pairs
+}
+
+// README.md's order of preference, as a number. It's 0 for two that don't match at all.
+spec fn closeness(was: Identity, now: Identity) -> Int {
+  opaque
+  (same_file, same_name) = (was.file == now.file, was.name == now.name)
+  same_structure = was.shape.digest == now.shape.digest
+  percent = likeness(was.shape, now.shape)
+
+  if same_file and same_name {
+    return if same_structure { 7000 } else { 6000 + percent }
+  }
+
+  if same_structure {
+    return if same_name { 5000 } else if same_file { 4000 } else { 3000 }
+  }
+
+  if percent >= 50 {
+    return if same_name { 2000 + percent } else { 1000 + percent }
+  }
+
+  0
+}
+
+// One of these two has a partner that's at least as close as the other is.
+spec fn is_settled(before: [Identity], i: Int, after: [Identity], j: Int, pairs: Pairs) -> Bool {
+  offered = closeness(before[i], after[j])
+  (pairs.heirs[i] is some(heir) and closeness(before[i], after[heir]) >= offered)
+    or (pairs.ancestors[j] is some(ancestor) and closeness(before[ancestor], after[j]) >= offered)
 }
 
 spec fn has_unique_name(functions: [Identity], at: Int) -> Bool {
@@ -73,30 +114,17 @@ spec fn stayed(before: [Identity], i: Int, after: [Identity], j: Int) -> Bool {
 
 // This settles nearly every function in an ordinary run, and leaves the rounds little to group.
 fn pair_unique_names(before: [Identity], after: [Identity]) -> Pairs {
-  claim result.heirs.size == before.size and result.ancestors.size == after.size
-  claim every i in 0..before.size {
-    every j in 0..after.size {
-      if stayed(before, i, after, j) { result.ancestors[j] == i }
-    }
-  }
+  claim is_fair(before, after, result)
 
   (old_positions, new_positions) = (positions(before), positions(after))
   var pairs = Pairs(before.size, after.size)
   for heir, function in after {
-    invariant every j in heir..after.size { pairs.ancestors[j] is none }
-    invariant every i in 0..before.size {
-      if pairs.heirs[i] is some(j) { j < heir and before[i].full_name() == after[j].full_name() }
-    }
-
-    invariant every i in 0..before.size {
-      every j in 0..heir {
-        if stayed(before, i, after, j) { pairs.ancestors[j] == i }
-      }
-    }
+    invariant is_fair(before, after, pairs)
 
     name = function.full_name()
     if old_positions.get(name) is some(:only(ancestor))
         and new_positions.get(name) is some(:only(_)) {
+      proof unique_names_are_closest(before, ancestor, after, heir, pairs)
       pairs.offer(ancestor, heir)
     }
   }
@@ -108,17 +136,18 @@ type Position = only(Size) | several
 
 fn positions(functions: [Identity]) -> Map<(Text, Text), Position> {
   claim every name, position in result {
-    if position is :only(at) { at < functions.size and functions[at].full_name() == name }
-  }
-
-  claim every at, function in functions {
-    if has_unique_name(functions, at) { result.get(function.full_name()) == Position.only(at) }
+    if position is :only(at) {
+      has_unique_name(functions, at) and functions[at].full_name() == name
+    }
   }
 
   var found = Map<(Text, Text), Position>()
   for at, function in functions {
-    invariant every seen, _ in found {
-      any i in 0..at { functions[i].full_name() == seen }
+    invariant every i in 0..at { found.has(functions[i].full_name()) }
+    invariant every seen, position in found {
+      if position is :only(first) {
+        first < at and every i in 0..at { (functions[i].full_name() == seen) == (i == first) }
+      }
     }
 
     name = function.full_name()
@@ -142,20 +171,62 @@ fn Round.key(self, function: Identity) -> GroupKey {
   }
 }
 
+fn pair_round(round: Round, before: [Identity], after: [Identity], edit pairs: Pairs) {
+  proved require is_ready(round, before, after, pairs)
+  claim is_fair(before, after, pairs) and unpaired_are_below(lowest(round), before, after, pairs)
+
+  groups = unpaired_groups(round, before, after, pairs)
+  for key, group in groups {
+    invariant is_ready(round, before, after, pairs)
+      and has_every_key(groups, round, before, pairs.heirs, before.size)
+    invariant every other, waiting in groups {
+      scope = Scope { round, key: other, before, after }
+      if _rest.has(other) { scope.is_new_group(waiting, pairs) } else { scope.is_finished(pairs) }
+    }
+
+    scope: ProofOnly<Scope> = proof_only(Scope { round, key, before, after })
+    match round.resemblance {
+      :exact => pair_in_order(group, edit pairs, scope)
+      :alike => pair_closest(group, min_percent_alike, edit pairs, scope)
+      :any_shape => pair_closest(group, 0, edit pairs, scope)
+    }
+  }
+}
+
 fn unpaired_groups(
   round: Round,
   before: [Identity],
   after: [Identity],
   pairs: Pairs,
 ) -> Map<GroupKey, Group> {
+  proved require pairs.heirs.size == before.size and pairs.ancestors.size == after.size
+  claim has_every_key(result, round, before, pairs.heirs, before.size)
+  claim every key, group in result {
+    Scope { round, key, before, after }.is_new_group(group, pairs)
+  }
+
   var groups = Map<GroupKey, Group>()
   for at, function in before {
+    invariant has_every_key(groups, round, before, pairs.heirs, at)
+    invariant every key, group in groups {
+      lists(group.before, round, key, before, pairs.heirs, at)
+        and is_untouched(group, pairs)
+        and group.after.is_empty()
+    }
+
     if pairs.heirs[at] is not none { continue }
     groups.get_or_insert(round.key(function), Group {}).before
       .push(Candidate { at, shape: function.shape })
   }
 
   for at, function in after {
+    invariant has_every_key(groups, round, before, pairs.heirs, before.size)
+    invariant every key, group in groups {
+      lists(group.before, round, key, before, pairs.heirs, before.size)
+        and lists(group.after, round, key, after, pairs.ancestors, at)
+        and is_untouched(group, pairs)
+    }
+
     if pairs.ancestors[at] is not none { continue }
     edit group = groups.get(round.key(function)) else continue
     group.after.push(Candidate { at, shape: function.shape })
@@ -164,9 +235,18 @@ fn unpaired_groups(
   groups
 }
 
-fn pair_in_order(group: Group, edit pairs: Pairs) {
+fn pair_in_order(group: Group, edit pairs: Pairs, scope: ProofOnly<Scope>) {
+  proved require scope.round.resemblance is :exact
+  proved require scope.is_ready(pairs) and scope.is_new_group(group, pairs)
+  claim scope.allows(old pairs, pairs) and scope.is_finished(pairs)
+
   for i, ancestor in group.before {
+    invariant scope.allows(old pairs, pairs) and i <= group.after.size
+    invariant every k, one in group.before { (pairs.heirs[one.at] is none) == (k >= i) }
+    invariant every k, one in group.after { (pairs.ancestors[one.at] is none) == (k >= i) }
+
     heir = group.after.get(i) else return
+    prove are_closest(scope.before, ancestor.at, scope.after, heir.at, pairs)
     pairs.offer(ancestor.at, heir.at)
   }
 }
@@ -174,17 +254,30 @@ fn pair_in_order(group: Group, edit pairs: Pairs) {
 // Has the effect of taking the most alike pair again and again, but without listing every pair,
 // which a large refactoring has too many of. It follows a chain of ever closer pairs until it
 // reaches two functions that are each other's closest.
-fn pair_closest(group: Group, min_percent: Int, edit pairs: Pairs) {
-  for start in group.after {
+fn pair_closest(group: Group, min_percent: Int, edit pairs: Pairs, scope: ProofOnly<Scope>) {
+  proved require scope.round.resemblance is not :exact and min_percent == least_percent(scope.round)
+  proved require scope.is_ready(pairs) and scope.is_group(group, pairs)
+  claim scope.allows(old pairs, pairs) and scope.is_finished(pairs)
+
+  for done, start in group.after {
+    invariant scope.allows(old pairs, pairs)
+    invariant every k in 0..done { is_done(group.after[k], group, min_percent, pairs) }
+
     if pairs.ancestors[start.at] is not none { continue }
     var chain: List<Candidate> = [start]
     while chain.pop() is some(heir) {
+      invariant scope.allows(old pairs, pairs)
+      invariant every k in 0..done { is_done(group.after[k], group, min_percent, pairs) }
+      invariant every one in chain { group.after.has(one) }
+      invariant chain.first() == start or is_done(start, group, min_percent, pairs)
+
       ancestor = closest(heir.shape, group.before, pairs.heirs) else continue
       if heir.shape.percent_alike(ancestor.shape) < min_percent { continue }
 
       rival =
         closest(ancestor.shape, group.after, pairs.ancestors) else panic("the heir is unpaired")
       if rival.at == heir.at {
+        proof most_alike_are_closest(scope, group, ancestor, heir, pairs)
         pairs.offer(ancestor.at, heir.at)
       } else {
         chain.extend([heir, rival])
@@ -196,8 +289,22 @@ fn pair_closest(group: Group, min_percent: Int, edit pairs: Pairs) {
 // Returns the most alike of the candidates that have no partner. A tie has to go to the first, or a
 // chain could go round in a circle.
 fn closest(shape: Shape, candidates: [Candidate], partners: [Size?]) -> Candidate? {
+  proved require every one in candidates { one.at < partners.size }
+  claim if result is some(best) { candidates.has(best) and partners[best.at] is none }
+  claim has_none_above(
+    if result is some(best) { likeness(shape, best.shape) } else { -1 },
+    shape,
+    candidates,
+    partners,
+  )
+
   var best: Candidate? = none, best_percent = -1
-  for candidate in candidates {
+  for done, candidate in candidates {
+    invariant best_percent == if best is some(one) { likeness(shape, one.shape) } else { -1 }
+    invariant every k in 0..done {
+      if partners[candidates[k].at] is none { likeness(shape, candidates[k].shape) <= best_percent }
+    }
+
     if partners[candidate.at] is not none { continue }
     percent = shape.percent_alike(candidate.shape)
     if percent > best_percent {

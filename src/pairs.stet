@@ -9,6 +9,10 @@ pub type Pairs {
     if ancestor is some(at) { at < @heirs.size and @heirs[at] == heir }
   }
 
+  claim every ancestor, heir in @heirs {
+    if heir is some(at) { at < @ancestors.size and @ancestors[at] == ancestor }
+  }
+
 pub fn Pairs.new(old_count: Size, new_count: Size) -> Pairs {
   Pairs { heirs: List.filled(old_count, none), ancestors: List.filled(new_count, none) }
 }

@@ -45,8 +45,13 @@ pub spec fn likeness(one: Shape, other: Shape) -> Int {
   range_list(0, slots).count(slot => one.sketch[slot] == other.sketch[slot]) * 100 / slots
 }
 
+pub proof fn likeness_is_mutual(one: Shape, other: Shape) {
+  about likeness(one, other)
+  claim likeness(one, other) == likeness(other, one)
+}
+
 pub fn Shape.percent_alike(self, other: Shape) -> Int {
-  claim result == likeness(self, other) and result == likeness(other, self)
+  claim result == likeness(self, other)
 
   var agreeing = u8(0)
   for slot in 0..slots {
