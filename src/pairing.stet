@@ -45,6 +45,13 @@ pub fn pair(before: [Identity], after: [Identity]) -> Pairs {
     }
   }
 
+  // Nor is one that's only moved or renamed.
+  claim every i in 0..before.size {
+    every j in 0..after.size {
+      if only_moved(before, i, after, j) { result.ancestors[j] == i }
+    }
+  }
+
   // **No stranger inherits.**
   claim every j, ancestor in result.ancestors {
     if ancestor is some(i) { closeness(before[i], after[j]) > 0 }
@@ -110,6 +117,21 @@ spec fn stayed(before: [Identity], i: Int, after: [Identity], j: Int) -> Bool {
     and has_unique_name(after, j)
     and before[i].file == after[j].file
     and before[i].name == after[j].name
+}
+
+// These two have the same structure, whatever their files and names, and neither has a rival.
+pub spec fn only_moved(before: [Identity], i: Int, after: [Identity], j: Int) -> Bool {
+  before[i].shape.digest == after[j].shape.digest
+    and (every other in 0..after.size { other == j or not is_rival(before, i, after, other) })
+    and every other in 0..before.size { other == i or not is_rival(after, j, before, other) }
+}
+
+// Whether `others[other]` could be taken for `own[at]`. It could if it has the same file and name,
+// or if it has the same structure and hasn't stayed where it was.
+spec fn is_rival(own: [Identity], at: Int, others: [Identity], other: Int) -> Bool {
+  (own[at].file == others[other].file and own[at].name == others[other].name)
+    or (own[at].shape.digest == others[other].shape.digest
+      and not any k in 0..own.size { stayed(own, k, others, other) })
 }
 
 // This settles nearly every function in an ordinary run, and leaves the rounds little to group.

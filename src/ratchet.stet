@@ -38,6 +38,18 @@ pub fn review(baseline: Baseline, functions: [Function]) -> Review {
     }
   }
 
+  // A function's ancestor is the one that pairing finds, so all of that module's claims apply.
+  spec before = baseline.functions.map(entry => entry.identity())
+  spec after = functions.map(function => function.identity)
+  claim result.verdicts.map(verdict => verdict.ancestor) == pairing.pair(before, after).ancestors
+
+  // **It follows the function.** One that's only moved or renamed keeps its own allowance.
+  claim every i, entry in baseline.functions {
+    every j, verdict in result.verdicts {
+      if pairing.only_moved(before, i, after, j) { verdict.allowance == entry.allowance }
+    }
+  }
+
   // **One heir.** No entry passes its allowance to two functions.
   claim every i, verdict in result.verdicts {
     every j in 0..i {

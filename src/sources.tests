@@ -1,0 +1,82 @@
+import system { FakeDisk }
+import ./baseline { Baseline, Policy }
+import ./ratchet
+import ./samples { Body, Comment }
+
+with Fs, Disk, FileInfo, FileControl = FakeDisk.new()
+
+fn append(file: Str, source: Str) { Fs.files.get_or_insert(file, []).extend(source) }
+
+fn start() -> Baseline {
+  ratchet.first_baseline(Policy { limit: 0, floor: 0, exclude: [] }, read_project("app", []))
+}
+
+type Home = top | module | class
+data Move { body: Body, from: Home, to: Home, is_renamed: Bool }
+type Moves = List<Move> where it.size <= 8
+
+fn write_function(home: Home, name: Str, body: Body, comments: [Comment]) {
+  source = samples.with_comments(samples.function(name, body).source, comments)
+  match home {
+    :top => append("app/main.py", source)
+    :module => append("app/lib/util.py", source)
+    :class =>
+      append("app/main.py", "class Home:\n" + source.lines().map(line => "\t{line}\n").join(""))
+  }
+}
+
+fn first_name(name: Str) -> Str { name.trim_prefix("Home.").trim_prefix("renamed_") }
+
+test "drawn functions keep their own allowances when they're moved, renamed and commented" (
+  moves: Moves,
+  comments: List<Comment>,
+) {
+  append("app/__init__.py", "")
+  for i, move in moves { write_function(move.from, "f{i}", move.body, []) }
+  first = start()
+
+  Fs.files.retain((name, _) => name == "app/__init__.py")
+  for i, move in reverse moves {
+    write_function(
+      move.to,
+      if move.is_renamed { "renamed_f{i}" } else { "f{i}" },
+      move.body,
+      comments,
+    )
+  }
+
+  verdicts = ratchet.review(first, read_project("app", [])).verdicts
+  expect verdicts.size == first.functions.size and verdicts.size >= moves.size
+  for verdict in verdicts {
+    at = verdict.ancestor else panic("a function that only moved counts as new")
+    (entry, now) = (first.functions[at], verdict.function.identity)
+    expect entry.shape == now.shape
+
+    // Twins may take each other's places, as NOTES.md says.
+    if first.functions.count(other => other.shape == now.shape) == 1 {
+      expect first_name(entry.name) == first_name(now.name)
+      expect verdict.allowance == verdict.function.score()
+    }
+  }
+}
+
+// An elif has the same tree as an if that's alone in an else, so these two are twins.
+fn flat(name: Str) -> Text { "def {name}():\n if a: pass\n elif b: pass\n" }
+fn nested(name: Str) -> Text { "def {name}():\n if a: pass\n else:\n  if b: pass\n" }
+
+fn allowances_of_twins(after: Str) -> List<Int> {
+  Fs.files.clear()
+  append("app/old.py", flat("f") + nested("g"))
+  first = start()
+
+  Fs.files.clear()
+  append("app/new.py", after)
+  ratchet.review(first, read_project("app", [])).verdicts.map(verdict => Int(verdict.allowance))
+}
+
+test "twins are told apart by a name, and otherwise pair in order" {
+  expect allowances_of_twins(nested("g") + flat("f")) == [4, 2]
+  expect allowances_of_twins(nested("g") + flat("x")) == [4, 2]
+  expect allowances_of_twins(flat("x") + nested("y")) == [2, 4]
+  expect allowances_of_twins(nested("y") + flat("x")) == [2, 4]
+}
