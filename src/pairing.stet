@@ -52,6 +52,11 @@ pub fn pair(before: [Identity], after: [Identity]) -> Pairs {
     }
   }
 
+  // If nothing has changed, each function is its own ancestor, even among twins of one name.
+  claim if before == after {
+    every j, ancestor in result.ancestors { ancestor == j }
+  }
+
   // **No stranger inherits.**
   claim every j, ancestor in result.ancestors {
     if ancestor is some(i) { closeness(before[i], after[j]) > 0 }
@@ -71,6 +76,10 @@ pub fn pair(before: [Identity], after: [Identity]) -> Pairs {
     invariant unpaired_are_below(8000 - 1000 * done, before, after, pairs)
 
     pair_round(round, before, after, edit pairs)
+  }
+
+  prove if before == after {
+    every j in 0..after.size { closeness(before[j], after[j]) == 7000 }
   }
 
   pairs
@@ -268,6 +277,7 @@ fn pair_in_order(group: Group, edit pairs: Pairs, scope: ProofOnly<Scope>) {
     invariant every k, one in group.after { (pairs.ancestors[one.at] is none) == (k >= i) }
 
     heir = group.after.get(i) else return
+    proof first_unpaired_are_the_same(scope, group, i, pairs)
     prove are_closest(scope.before, ancestor.at, scope.after, heir.at, pairs)
     pairs.offer(ancestor.at, heir.at)
   }

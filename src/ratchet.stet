@@ -11,6 +11,14 @@ pub fn Function.score(self) -> Int { score.total(@marks) }
 
 // The first baseline accepts the code as it is.
 pub fn first_baseline(policy: Policy, functions: [Function]) -> Baseline {
+  claim result.policy == policy and result.functions.size == functions.size
+
+  // Each function is allowed its score, and has no slack above the floor.
+  claim every i, entry in result.functions {
+    entry.identity() == functions[i].identity
+      and entry.allowance == max(score.total(functions[i].marks), policy.floor)
+  }
+
   entries =
     functions.map(function => Entry.of(function.identity, max(function.score(), policy.floor)))
   Baseline { policy, functions: entries }
@@ -48,6 +56,11 @@ pub fn review(baseline: Baseline, functions: [Function]) -> Review {
     every j, verdict in result.verdicts {
       if pairing.only_moved(before, i, after, j) { verdict.allowance == entry.allowance }
     }
+  }
+
+  // If no function has changed its file, name or structure, each has its own entry.
+  claim if before == after {
+    every i, verdict in result.verdicts { verdict.ancestor == i }
   }
 
   // **One heir.** No entry passes its allowance to two functions.
@@ -123,4 +136,23 @@ pub fn Review.passes(self) -> Bool {
     == every verdict in @verdicts { score.total(verdict.function.marks) <= verdict.allowance }
 
   not @verdicts.any(verdict => verdict.offends())
+}
+
+// **A fair start.** The code that a baseline was made from passes, whatever the limit is, and an
+// update has nothing to change.
+pub proof fn first_baseline_fits(policy: Policy, functions: [Function]) {
+  claim if first_baseline(policy, functions) returns first {
+    if review(first, functions) returns outcome { outcome.passes() and outcome.tightened == first }
+  }
+}
+
+// A second update of the same code changes nothing, and finds the same offenders.
+pub proof fn one_update_is_enough(baseline: Baseline, functions: [Function]) {
+  claim if review(baseline, functions) returns once {
+    if review(once.tightened, functions) returns twice {
+      twice.tightened == once.tightened and every i in 0..functions.size {
+        twice.verdicts[i].offends() == once.verdicts[i].offends()
+      }
+    }
+  }
 }

@@ -5,12 +5,15 @@ spec fn are_unpaired(i: Int, j: Int, pairs: Pairs) -> Bool {
   pairs.heirs[i] is none and pairs.ancestors[j] is none
 }
 
-// Every pair so far matches, and none was made in place of a closer one.
+// Every pair so far matches, and none was made in place of a closer one. If the two sides are the
+// same, each pair is a function and itself.
 spec fn is_fair(before: [Identity], after: [Identity], pairs: Pairs) -> Bool {
   pairs.heirs.size == before.size
     and pairs.ancestors.size == after.size
     and (every j, ancestor in pairs.ancestors {
-      if ancestor is some(i) { closeness(before[i], after[j]) > 0 }
+      if ancestor is some(i) {
+        closeness(before[i], after[j]) > 0 and (before != after or i == j)
+      }
     })
     and every i in 0..before.size {
       every j in 0..after.size {
@@ -19,10 +22,11 @@ spec fn is_fair(before: [Identity], after: [Identity], pairs: Pairs) -> Bool {
     }
 }
 
-// These two match, and neither has a closer match that's still unpaired.
+// Pairing these two is fair, since they match, and neither has a closer match that's unpaired.
 spec fn are_closest(before: [Identity], i: Int, after: [Identity], j: Int, pairs: Pairs) -> Bool {
   offered = closeness(before[i], after[j])
   offered > 0
+    and (before != after or i == j)
     and (every other in 0..before.size {
       if pairs.heirs[other] is none { closeness(before[other], after[j]) <= offered }
     })
@@ -203,4 +207,22 @@ proof fn most_alike_are_closest(
     pairs.ancestors,
   )
   claim are_closest(scope.before, ancestor.at, scope.after, heir.at, pairs)
+
+  prove if scope.before == scope.after {
+    closeness(scope.before[heir.at], scope.after[heir.at]) == 7000
+  }
+}
+
+proof fn first_unpaired_are_the_same(scope: Scope, group: Group, i: Int, pairs: Pairs) {
+  require scope.is_ready(pairs) and scope.is_group(group, pairs)
+  require 0 <= i < group.before.size and i < group.after.size
+  require every k, one in group.before { (pairs.heirs[one.at] is none) == (k >= i) }
+  require every k, one in group.after { (pairs.ancestors[one.at] is none) == (k >= i) }
+  claim if scope.before == scope.after { group.before[i].at == group.after[i].at }
+
+  if scope.before == scope.after {
+    prove pairs.ancestors[group.before[i].at] is none and pairs.heirs[group.after[i].at] is none
+    prove any one in group.after { one.at == group.before[i].at }
+    prove any one in group.before { one.at == group.after[i].at }
+  }
 }
