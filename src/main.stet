@@ -7,7 +7,7 @@ import io
 import json
 import system
 import ./baseline { Baseline, Pattern, Points, Policy }
-import ./ratchet
+import ./ratchet { Review }
 import ./report
 import ./sources
 
@@ -43,7 +43,22 @@ fn decode_baseline(path: Path, saved: [u8]) -> Baseline {
   Baseline.decode(saved) catch e { fail BaselineProblem.damaged(path, e) }
 }
 
+// Judges all of the project's code, or fails.
+fn review_project(folder: Path, current: Baseline) -> Review {
+  claim if succeeds {
+    any sources.read_project(read, exclude) returned functions {
+      read == folder
+        and exclude == current.policy.exclude
+        and result == ratchet.review(current, functions)
+    }
+  }
+
+  ratchet.review(current, sources.read_project(folder, current.policy.exclude))
+}
+
 fn init(folder: Path, options: Init) -> u8 {
+  claim never uses files except [files.read, io.save_new]
+
   policy = Policy { limit: options.limit, floor: options.floor, exclude: options.exclude }
   first = ratchet.first_baseline(policy, sources.read_project(folder, policy.exclude))
 
@@ -58,6 +73,14 @@ fn init(folder: Path, options: Init) -> u8 {
 
 fn check(folder: Path) -> u8 {
   claim never uses files except [files.read]
+  claim if succeeds {
+    any review_project(read, current) returned review {
+      read == folder
+        and last decode_baseline returned decoded
+        and decoded == current
+        and (result == passed) == review.passes()
+    }
+  }
 
   path = baseline_path(folder)
   saved = io.read(path) catch io.Error { reason: :missing, .. } {
@@ -65,19 +88,21 @@ fn check(folder: Path) -> u8 {
   }
 
   current = decode_baseline(path, saved)
-  review = ratchet.review(current, sources.read_project(folder, current.policy.exclude))
+  review = review_project(folder, current)
   io.write_stdout(report.offenders(current, review))
   if review.passes() { passed } else { has_offenders }
 }
 
 fn update(folder: Path) -> u8 {
+  claim never uses files except [files.read, io.update]
+
   // Updates take turns, and each reads the baseline during its own, so that a slow one can't put
   // back an allowance that a quick one has lowered.
   path = baseline_path(folder)
   var message = "", passes = false
   io.update(path, saved => {
     current = decode_baseline(path, saved else fail BaselineProblem.missing(path))
-    review = ratchet.review(current, sources.read_project(folder, current.policy.exclude))
+    review = review_project(folder, current)
     message = report.offenders(current, review) + report.changes(current, review)
     passes = review.passes()
     review.tightened.encode().into_bytes()

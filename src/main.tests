@@ -1,6 +1,7 @@
 // These tests run the real main, and the real Python, on a simulated machine.
 import server/scenarios {
-  CommandResult, check_all_or_nothing, check_concurrent, read_file, run_command, write_file,
+  CommandResult, check_all_or_nothing, check_concurrent, main_host, read_file, run_command,
+  write_file,
 }
 
 const cart = """
@@ -125,6 +126,22 @@ test "every file that doesn't parse is named, and nothing is saved" with scenari
       == refused("cart.py:1: invalid syntax\nratchet: till.py:2: invalid syntax")
     expect read_file(baseline_file) == saved
     expect run_command("init").exit_code == 2 and read_file("complexity-baseline.json") is none
+  })
+}
+
+test "a file or a folder that can't be read stops the run, and nothing is saved" with scenarios {
+  // This disk won't list a folder if it denies something in it.
+  (denied, named) = each(("shop/more/till.py", "shop/more"), ("shop/more", "shop"))
+  with_baseline(() => {
+    saved = read_file(baseline_file)
+    write_file("shop/cart.py", simpler(cart))
+    write_file("shop/more/till.py", "def pick(a, b): return a or b")
+    main_host().edit_disk(disk => disk.denied = [denied])
+
+    expect run_command(each("check shop", "update shop"))
+      == refused("\"{named}\": access is denied")
+    expect run_command("init").exit_code == 2
+    expect read_file(baseline_file) == saved and read_file("complexity-baseline.json") is none
   })
 }
 

@@ -11,6 +11,13 @@ pub data InvalidFile { name: Text, reason: InvalidSource }
 pub data InvalidFiles { files: List<InvalidFile> }
 
 pub fn read_file(path: Path, name: Str) -> List<Function> {
+  claim if succeeds {
+    io.read(path, _) returned _
+      and any Syntax.outlines(_) returned outlines {
+        result.map(function => function.marks) == outlines.map(outline => outline.marks)
+      }
+  }
+
   outlines = Syntax.outlines(io.read(path)) catch InvalidSource(reason) {
     fail InvalidFiles { files: [InvalidFile { name, reason }] }
   }
@@ -25,8 +32,26 @@ pub fn read_file(path: Path, name: Str) -> List<Function> {
 // Gives every function or fails. If it went on without a file, a check could miss an offender, and
 // an update would drop that file's allowances.
 pub fn read_project(folder: Path, exclude: [Pattern]) -> List<Function> {
+  claim if succeeds {
+    read_file never failed and any python_files(_, _) returned files {
+      every file in files { read_file(file.path, file.name) returned _ }
+    }
+  }
+
+  claim if succeeds {
+    every read_file(_, _) returned found {
+      every function in found { result.has(function) }
+    }
+  }
+
   var functions = List<Function>(), invalid = List<InvalidFile>()
-  for file in python_files(folder, exclude) {
+  listed = python_files(folder, exclude)
+  for done, file in listed {
+    invariant if invalid.is_empty() {
+      read_file never failed
+        and every k in 0..done { read_file(listed[k].path, listed[k].name) returned _ }
+    }
+
     functions.append(read_file(file.path, file.name)) catch InvalidFiles(e) {
       invalid.extend(e.files)
     }

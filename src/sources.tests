@@ -11,6 +11,28 @@ fn start() -> Baseline {
   ratchet.first_baseline(Policy { limit: 0, floor: 0, exclude: [] }, read_project("app", []))
 }
 
+test "whatever the disk does, a project is read whole or not at all" {
+  for name in ["a.py", "lib/b.py"] { append("app/{name}", "def f(): pass") }
+  simulate(() => {
+    functions = read_project("app", []) catch io.Error(_) { return }
+    expect functions.map(function => function.identity.file) == ["a.py", "lib/b.py"]
+  })
+}
+
+test "a file that's listed but can't be read isn't passed over" {
+  append("app/a.py", "def f(): pass")
+  Fs.read.answer_next(:failed(each(:denied, :missing)))
+  expect read_project("app", []) fails io.Error { .. }
+}
+
+test "a file that only looks like one to skip is read" {
+  name = each("a.b/c.py", "a.py/b.py", "rebuild/a.py", "build.py", "env/a.py", "a_pb2.py.py")
+  append(".app/pyvenv.cfg", "")
+  append(".app/{name}", "def f(): pass")
+  functions = read_project(".app", ["build/", "*_pb2.py"])
+  expect functions.map(function => function.identity.file) == [name]
+}
+
 type Home = top | module | class
 data Move { body: Body, from: Home, to: Home, is_renamed: Bool }
 type Moves = List<Move> where it.size <= 8
