@@ -205,6 +205,29 @@ test "update doesn't excuse an offender" with scenarios {
   })
 }
 
+test "update tightens the others while one function offends" with scenarios {
+  with_baseline(() => {
+    write_file("shop/cart.py", simpler(cart).replace("del items[:]", "if items: del items[:]"))
+    outcome = run_command("update shop")
+    expect outcome.exit_code == 1 and outcome.stdout.ends_with("total in cart.py from 5 to 4\n")
+
+    write_file("shop/cart.py", cart)
+    expect run_command("check shop").stdout.contains("total scores 5, over its allowance of 4\n")
+  })
+}
+
+test "the floor that init is given holds through an update, and the limit is 10" with scenarios {
+  with_tool(() => {
+    expect run_command("init shop --floor 2")
+      == printed("Saved a baseline of 2 functions, with 0 above the limit of 10.")
+
+    write_file("shop/cart.py", "def total(): pass\ndef clear(): return a and b or c")
+    expect run_command("update shop") == printed(
+      "0 offenders among 2 functions.\nUpdated the baseline:\n  lowered  total in cart.py from 5 to 2"
+    )
+  })
+}
+
 test "comments don't change the baseline" with scenarios {
   with_baseline(() => {
     saved = read_file(baseline_file)

@@ -1,3 +1,4 @@
+import codec
 import ./samples { Body, Comment }
 import ./syntax { Syntax }
 
@@ -15,6 +16,39 @@ test "names, literals, docstrings and surroundings aren't part of a shape" {
 test "comments aren't part of a shape" (body: Body, comments: List<Comment>) {
   source = samples.function("f", body).source
   expect shapes_of(samples.with_comments(source, comments)) == shapes_of(source)
+}
+
+// If this fails, the baselines that people have saved no longer recognize a moved function.
+test "the digests of many kinds of code stay as they were" {
+  source = """
+    def branches(a):
+      'Doc'
+      if a and not (b or c): return
+      elif a < 1: raise E from a
+      else: x = a if b else lambda y=1: y
+    async def loops(a):
+      async for b in a: continue
+      else: await g(*a, k=b)
+      while a: break
+    def handlers(a):
+      try: del a[1:2]
+      except E as e: assert e
+      else: yield a.b
+      finally:
+        with a as b: x += b
+    def cases(a):
+      match a:
+        case [1, *b] if b: pass
+        case _: return \{k: v for b in a if b for k, v in b}
+    def outer(a):
+      @g
+      def inner(b: int = 1): pass
+      class C(a): x = 1
+    """
+
+  expect shapes_of(source).map(shape => codec.base64(shape.digest)) == [
+    "6Ptv6+eLdck=", "hu8dGeCTkFs=", "vqaZ0qSH+3A=", "2hKM8biXBE4=", "lMbEhgDUpXU=", "R+QzAdw40ao=",
+  ]
 }
 
 test "indenting a statement changes the digest" {
