@@ -22,5 +22,6 @@
 - `init` never replaces a baseline, and `check` and `update` refuse one that's missing or damaged.
 - `update` tightens even if there are offenders. They keep the allowance that they're over, and it exits with 1.
 - `update` records a new function at its score (or the floor), so the limit is only its allowance until then.
+- Raising the floor by hand raises no allowance, and a new function gets no more than the limit even if the floor is above that.
 - `update` drops the allowance of a function that's gone. If the function comes back, it's new.
 - Twins, which are functions with exactly the same structure, can only be told apart by their names and files. Those that neither tells apart pair in the order of their files and lines, so they may trade allowances.

@@ -71,23 +71,38 @@ So both comprehensions in `[x for x in a if any(y for y in x)]` are at depth 0, 
 
 ## Pairing
 A function takes the allowance of the first of these that the baseline still has unpaired:
-1. The same name in the same file.
+1. The same name in the same file, preferring the same structure and then the most alike.
 2. Exactly the same structure, preferring the same name and then the same file.
 3. A structure that's at least 50% alike, preferring the same name and then the most alike.
 
-Structure is the body's syntax tree without names, literals or docstrings. Likeness is estimated from a fingerprint, to within about 10 percentage points. So a function that's moved and much changed at once may count as new. To avoid that, run `update` between the two.
+Structure is the body's syntax tree without names, literals or docstrings. Likeness is estimated from a fingerprint, usually to within 10 percentage points. So a function that's moved and much changed at once may count as new. To avoid that, run `update` between the two.
 
 ## What's proved, and what isn't
-Proved, given what Python reports of each function:
-- The points of an account's lines add up to the score, and each line's reasons add up to its points.
+The proofs start from what Python reports of each function and from its fingerprint, and they cover the runs that finish. They stop at the values that are handed over to be printed or saved.
+
+Proved of scores:
+- The points of an account's lines add up to the score, and each line's reasons add up to its points. The reasons are just the function's own, each once and under its own line.
 - A score doesn't depend on which lines the code is on.
-- Every function that was read is judged by one old function's allowance, or else by the limit, and passes just if its score is within that. No old function passes its allowance to two.
-- The tightened baseline keeps the policy, and allows no function more than it was just judged by. It leaves no slack above the floor, and takes away no points that are in use.
+
+Proved of pairing:
+- A function that's only moved or renamed keeps its own allowance, if nothing else could be taken for it. That leaves out two cases: its old or new name belongs to another function in that file, or it has a twin (a function of exactly the same structure) that hasn't stayed put under a name that its file defines once.
+- In every case, pairing follows the order above. An old and a new function that match are only kept apart if one of them has a partner that's at least as close, and two that don't match are never paired.
+- No old function passes its allowance to two.
+
+Proved of the baseline:
+- The first baseline allows each function its score, or the floor if that's more. The code that it was made from passes.
+- Each function is judged by one old function's allowance, or else by the limit. `check` gives its 0 just if every score is within that, and only after it has read and judged every file that it found. It changes no file.
+- The tightened baseline keeps the policy, and allows no function more than it was just judged by. It leaves no slack above the floor, takes away no points that are in use, and lowers nothing past the floor.
 - If a file defines a name once, both before and after an update, that name's allowance doesn't rise.
+- A second update of the same code changes nothing, and finds the same offenders.
 
 Only tested:
-- The Python that reads the code, including that comments change nothing but line numbers, and that scores follow the table above.
-- That a moved or renamed function finds its own allowance. Pairing is compared with a slow model.
-- Finding the files, printing, exit codes, and saving and reading the baseline, including under crashes, disk faults and two runs at once.
+- The Python that reads the code, and that scores follow the tables above. So is the part of "comments never count" which says that they change nothing but line numbers. These are tried on drawn mixtures of all the constructs.
+- That moving or renaming a function leaves its fingerprint as it was, that fingerprints stay as they were saved, and how well they estimate likeness. "The same structure" means the same 64-bit hash of it.
+- Who wins a tie in pairing, which is compared with a slow model, and that pairing always finishes.
+- Printing, including that the printed points add up to the printed score.
+- Finding the files, the options, the other exit codes, and that `init` and `update` save the baseline that was worked out and read it back. That includes crashes, disk faults and two runs at once.
+
+Checked at run time: a baseline that's read has no negative allowance, limit or floor, and no invalid pattern.
 
 A run over 3.6 million lines, with 176,000 functions, took about a minute and 340 MB.
