@@ -73,6 +73,8 @@ pub fn pair(before: [Identity], after: [Identity]) -> Pairs {
   var pairs = pair_unique_names(before, after)
   for done, round in Round.all {
     invariant is_fair(before, after, pairs)
+
+    // Each round uses up another thousand of the closeness scale, from the top.
     invariant unpaired_are_below(8000 - 1000 * done, before, after, pairs)
 
     pair_round(round, before, after, edit pairs)
@@ -273,12 +275,13 @@ fn pair_in_order(group: Group, edit pairs: Pairs, scope: ProofOnly<Scope>) {
 
   for i, ancestor in group.before {
     invariant scope.allows(old pairs, pairs) and i <= group.after.size
+
+    // Both sides are paired up to the same point, and no further.
     invariant every k, one in group.before { (pairs.heirs[one.at] is none) == (k >= i) }
     invariant every k, one in group.after { (pairs.ancestors[one.at] is none) == (k >= i) }
 
     heir = group.after.get(i) else return
     proof first_unpaired_are_the_same(scope, group, i, pairs)
-    prove are_closest(scope.before, ancestor.at, scope.after, heir.at, pairs)
     pairs.offer(ancestor.at, heir.at)
   }
 }

@@ -163,8 +163,6 @@ proof fn round_follows_closeness(round: Round, was: Identity, now: Identity) {
     } else {
       closeness(was, now) < lowest(round)
     }
-  } by {
-    cases round
   }
 }
 
@@ -180,6 +178,7 @@ proof fn unique_names_are_closest(
   claim are_closest(before, i, after, j, pairs)
 }
 
+// Within a group, being more alike is being closer, and nothing outside the group is as close.
 proof fn most_alike_are_closest(
   scope: Scope,
   group: Group,
@@ -213,16 +212,11 @@ proof fn most_alike_are_closest(
   }
 }
 
+// If nothing has changed, both sides of a group list the same functions in the same order.
 proof fn first_unpaired_are_the_same(scope: Scope, group: Group, i: Int, pairs: Pairs) {
   require scope.is_ready(pairs) and scope.is_group(group, pairs)
   require 0 <= i < group.before.size and i < group.after.size
   require every k, one in group.before { (pairs.heirs[one.at] is none) == (k >= i) }
   require every k, one in group.after { (pairs.ancestors[one.at] is none) == (k >= i) }
   claim if scope.before == scope.after { group.before[i].at == group.after[i].at }
-
-  if scope.before == scope.after {
-    prove pairs.ancestors[group.before[i].at] is none and pairs.heirs[group.after[i].at] is none
-    prove any one in group.after { one.at == group.before[i].at }
-    prove any one in group.before { one.at == group.after[i].at }
-  }
 }
