@@ -12,10 +12,13 @@ pub data InvalidFiles { files: List<InvalidFile> }
 
 pub fn read_file(path: Path, name: Str) -> List<Function> {
   claim if succeeds {
-    io.read(path, _) returned _
-      and any Syntax.outlines(_) returned outlines {
-        result.map(function => function.marks) == outlines.map(outline => outline.marks)
-      }
+    any io.read(from, _) returned source {
+      from == path
+        and any Syntax.outlines(parsed) returned outlines {
+          parsed == source
+            and result.map(function => function.marks) == outlines.map(outline => outline.marks)
+        }
+    }
   }
 
   outlines = Syntax.outlines(io.read(path)) catch InvalidSource(reason) {
