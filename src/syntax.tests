@@ -35,6 +35,18 @@ test "an if that's alone in an else isn't an elif" {
     == ["2 if_statement 0", "4 else_clause 0", "6 if_statement 1"]
 }
 
+test "an elif is an elif in whatever column it starts" {
+  start = each("\u{c} ", " \\\n    ")
+  marks = Syntax.outlines("def f():\n if a: pass\n{start}elif b: pass")[0].marks
+  expect marks.map(mark => mark.construct) == [:if_statement, :elif_clause]
+}
+
+test "an if that's alone in an else isn't an elif, even if it starts no further right" {
+  (outer, inner) = each(("\u{c} ", "  "), (" ", "  \\\n"))
+  marks = Syntax.outlines("def f():\n{outer}if a: pass\n else:\n{inner}if b: pass")[0].marks
+  expect marks.map(mark => mark.construct) == [:if_statement, :else_clause, :if_statement]
+}
+
 test "loops, handlers and cases nest what's in them" {
   body = """
     async for a in b:
