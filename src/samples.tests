@@ -184,3 +184,26 @@ pub fn with_comments(source: Str, comments: [Comment]) -> Text {
   for i, line in source.lines() { commented.add("{line}{comments[i % comments.size].code}\n") }
   commented
 }
+
+// Ways to start a line that move its code to another column, but not to another block.
+pub table Margin | before_indent: Str | after_indent: Str {
+  plain          | ""                 | ""
+  form_feed      | "\u{c}"            | ""
+  tab_form_feed  | "\t  \u{c}"        | ""
+  continued_left | ""                 | "\\\n"
+  continued_far  | ""                 | "\\\n      "
+}
+
+// Gives each indented line one of the margins, taking them in turn.
+pub fn with_margins(source: Str, margins: [Margin]) -> Text {
+  if margins.is_empty() { return source }
+  var laid_out = ""
+  for i, line in source.lines() {
+    code = line.trim_start()
+    indent = line[..line.size - code.size]
+    margin = if indent.is_empty() { Margin.plain } else { margins[i % margins.size] }
+    laid_out.add("{margin.before_indent}{indent}{margin.after_indent}{code}\n")
+  }
+
+  laid_out
+}

@@ -1,4 +1,4 @@
-import ./samples { Body, Charge, Comment }
+import ./samples { Body, Charge, Comment, Margin }
 import ./syntax { Syntax }
 
 fn marks_of(source: Str) -> List<Mark> { Syntax.outlines(source)[0].marks }
@@ -18,6 +18,13 @@ test "each function pays what the tables in README.md say, on the right lines" (
 test "comments never affect a score" (body: Body, comments: List<Comment>) {
   sample = samples.function("f", body)
   found = Syntax.outlines(samples.with_comments(sample.source, comments))
+  expect found.map(outline => total(outline.marks))
+    == sample.accounts.map(account => account.score())
+}
+
+test "the column that a line starts in never affects a score" (body: Body, margins: List<Margin>) {
+  sample = samples.function("f", body)
+  found = Syntax.outlines(samples.with_margins(sample.source, margins))
   expect found.map(outline => total(outline.marks))
     == sample.accounts.map(account => account.score())
 }
