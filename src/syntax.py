@@ -4,6 +4,7 @@ Nothing here recurses, since a long elif chain or a long sum is deeper than Pyth
 """
 import ast
 import threading
+import tokenize
 import warnings
 
 from stet import Construct, InvalidSource, Mark, Outline
@@ -49,8 +50,9 @@ CHAINS = {
 
 
 def outlines(source):
-    lines = source.splitlines()
-    return [outline(name, function, lines) for name, function in functions(parse(source))]
+    module = parse(source)
+    lines = decoded_lines(source)
+    return [outline(name, function, lines) for name, function in functions(module)]
 
 
 def parse(source):
@@ -64,6 +66,17 @@ def parse(source):
         raise InvalidSource(None, str(error))
     except (RecursionError, MemoryError):
         raise InvalidSource(None, "too deep or too large for Python's parser")
+
+
+def decoded_lines(source):
+    """Splits a source that parses as the parser did, since an encoding can spell line breaks too."""
+    lines = [line + b"\n" for line in source.splitlines()]
+
+    # The parser allows invalid UTF-8 in a comment, so this has to as well.
+    start = (line.decode(errors="replace").encode() for line in lines)
+    encoding, _ = tokenize.detect_encoding(start.__next__)
+    errors = "replace" if encoding.startswith("utf-8") else "strict"
+    return b"".join(lines).decode(encoding, errors).split("\n")
 
 
 def functions(module):
@@ -87,7 +100,7 @@ def outline(name, function, lines):
         for construct, line in constructs(node, parent, outer_operator, lines):
             marks.append(Mark(construct, line, nesting))
 
-        children = parts(node)
+        children = parts(node, lines)
         words.append(f"{field}:{type(node).__name__}:{len(children)}")
         operator = operator_around_children(node, outer_operator)
         for child_field, child, deeper in reversed(children):
@@ -97,7 +110,7 @@ def outline(name, function, lines):
     return Outline(name, function.lineno, marks, " ".join(words))
 
 
-def parts(node):
+def parts(node, lines):
     """Lists the children that belong to the same function, as (field, child, levels deeper)."""
     if isinstance(node, COMPREHENSIONS):
         # These nest as the loops that they stand for would.
@@ -105,7 +118,7 @@ def parts(node):
         loops = [("generators", loop, deeper) for deeper, loop in enumerate(node.generators)]
         return loops + [("elt", result, len(loops)) for result in results]
 
-    nested = ("body",) if has_elif(node) else NESTED_FIELDS.get(type(node), ())
+    nested = ("body",) if has_elif(node, lines) else NESTED_FIELDS.get(type(node), ())
     return [
         (field, child, int(field in nested))
         for field, value in ast.iter_fields(node)
@@ -127,7 +140,7 @@ def constructs(node, parent, outer_operator, lines):
     if kind in BLOCKS:
         yield BLOCKS[kind], node.lineno
     elif kind is ast.If:
-        is_elif = has_elif(parent) and parent.orelse[0] is node
+        is_elif = has_elif(parent, lines) and parent.orelse[0] is node
         yield (Construct.elif_clause if is_elif else Construct.if_statement), node.lineno
     elif kind is ast.IfExp:
         yield Construct.conditional_expression, node.test.lineno
@@ -140,7 +153,7 @@ def constructs(node, parent, outer_operator, lines):
     elif kind is ast.BoolOp and type(node.op) is not outer_operator:
         yield CHAINS[type(node.op), outer_operator], node.lineno
 
-    if isinstance(node, ast.stmt) and getattr(node, "orelse", None) and not has_elif(node):
+    if isinstance(node, ast.stmt) and getattr(node, "orelse", None) and not has_elif(node, lines):
         yield Construct.else_clause, else_line(node, lines)
 
 
@@ -153,13 +166,13 @@ def operator_around_children(node, outer_operator):
     return None
 
 
-def has_elif(node):
-    """The tree is the same for an elif as for an if that's alone in an else, but that one is indented."""
+def has_elif(node, lines):
+    """The tree is the same for an elif as for an if that's alone in an else, so this reads the keyword."""
     return (
         isinstance(node, ast.If)
         and len(node.orelse) == 1
         and isinstance(node.orelse[0], ast.If)
-        and node.orelse[0].col_offset <= node.col_offset
+        and lines[node.orelse[0].lineno - 1].lstrip().startswith("elif")
     )
 
 
@@ -169,4 +182,4 @@ def else_line(node, lines):
     first_inside = node.orelse[0].lineno
     gap = range(block_before[-1].end_lineno + 1, first_inside)
     texts = lines[gap.start - 1 : gap.stop - 1]
-    return next((line for line, text in zip(gap, texts) if text.lstrip().startswith(b"else")), first_inside)
+    return next((line for line, text in zip(gap, texts) if text.lstrip().startswith("else")), first_inside)

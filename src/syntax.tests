@@ -174,6 +174,20 @@ test "a file's own encoding and line endings are followed" {
   expect Syntax.outlines(source)[0].marks.map(mark => mark.line) == [2, 3]
 }
 
+test "an elif and an else are found in whatever way the lines before them are spelled" {
+  start = each(
+    concat(["# ", [0xe9], "\n#\n#\n"]),
+    concat(["\u{feff}#\u{c}\u{85}\u{2028}\n#\r#\r\n"]),
+    concat(["\n# coding: utf-7+AAo-#\n"]),
+    concat([`# coding: unicode_escape\n#\n#`, "\n"]),
+    concat(["# coding: idna\n#\n#\n"]),
+  )
+
+  source = concat([start, "def f():\n if a: pass\n elif b: pass\n else:\n  pass"])
+  expect Syntax.outlines(source)[0].marks.map(mark => "{mark.line} {mark.construct.name}")
+    == ["5 if_statement", "6 elif_clause", "7 else_clause"]
+}
+
 test "what Python can't parse is refused" {
   expect Syntax.outlines("x = 1\ndef f(:") fails InvalidSource { line: some(2), .. }
   expect Syntax.outlines("# coding: unheard-of") fails InvalidSource { line: none, .. }
