@@ -102,3 +102,17 @@ test "twins are told apart by a name, and otherwise pair in order" {
   expect allowances_of_twins(flat("x") + nested("y")) == [2, 4]
   expect allowances_of_twins(nested("y") + flat("x")) == [2, 4]
 }
+
+test "a renamed function doesn't take the allowance of a simpler one that only lacks its else" {
+  (simple, complex, score) = each(
+    (flat("f"), nested("g"), 4),
+    ("def f():\n if a: b()\n", "def g():\n if a: b()\n else: ...\n", 2),
+  )
+
+  append("app/a.py", simple + complex)
+  first = start()
+
+  Fs.files.clear()
+  append("app/a.py", complex.replace("def g", "def h"))
+  expect ratchet.review(first, read_project("app", [])).verdicts[0].allowance == score
+}
