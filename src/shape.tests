@@ -1,5 +1,6 @@
 import codec
 import ./samples { Body, Comment }
+import ./score
 import ./syntax { Syntax }
 
 fn shapes_of(source: Str) -> List<Shape> {
@@ -16,6 +17,40 @@ test "names, literals, docstrings and surroundings aren't part of a shape" {
 test "comments aren't part of a shape" (body: Body, comments: List<Comment>) {
   source = samples.function("f", body).source
   expect shapes_of(samples.with_comments(source, comments)) == shapes_of(source)
+}
+
+// Every block that's made of up to `depth` levels of these statements.
+fn small_blocks(depth: Size) -> List<Text> {
+  var blocks: List<Text> = ["pass", "..."]
+  if depth == 0 { return blocks }
+
+  inner = small_blocks(depth - 1).map(block => block.lines().map(line => " {line}").join("\n"))
+  for one in inner {
+    for opening in ["if a:", "'Doc'\nif a:", "for a in b:", "try: pass\nexcept E:"] {
+      blocks.push("{opening}\n{one}")
+      for other in inner { blocks.push("{opening}\n{one}\nelse:\n{other}") }
+    }
+
+    blocks.push("if a: pass\nelif a:\n{one}")
+    blocks.push("if a: pass\nelif a: pass\nelse:\n{one}")
+  }
+
+  blocks
+}
+
+// Twins may take each other's allowances, which is only fair if they have the same score.
+test "functions that have the same digest have the same score" {
+  source = small_blocks(2)
+    .map(block => "def f():\n" + block.lines().map(line => " {line}\n").join(""))
+    .join("")
+
+  var scores = Map<[u8; 8], Int>()
+  for outline in Syntax.outlines(source) {
+    points = score.total(outline.marks)
+    expect scores.get_or_insert(Shape.of(outline.structure).digest, points) == points
+  }
+
+  expect scores.size > 1000
 }
 
 // If this fails, the baselines that people have saved no longer recognize a moved function.
