@@ -4,7 +4,6 @@
 - **What may a new function score?** The spec doesn't say. It gets the baseline's `limit`, which is 10 unless `init --limit` set another.
 - **May a simple function grow at all?** The spec says that scores don't rise, so by default even a rise from 0 to 1 offends. A team that finds this too strict can set a `floor`, below which no allowance is tightened.
 - **Who inherits when a body is renamed and its old name is reused,** as by a thin wrapper? The spec pairs by name first, so the wrapper does, and the renamed body counts as new.
-- **Should an `elif` and an `if` that's alone in an `else` have different fingerprints?** They score differently, but Python gives them the same tree. So two functions that differ only in that are twins (see the last rule below), and if they trade allowances, one offends without having changed. Telling them apart would change the fingerprints in saved baselines, so they stay twins.
 
 ## Rules that must always hold
 1. The points in a function's account add up exactly to its score.
@@ -24,4 +23,4 @@
 - `update` records a new function at its score (or the floor), so the limit is only its allowance until then.
 - Raising the floor by hand raises no allowance, and a new function gets no more than the limit even if the floor is above that.
 - `update` drops the allowance of a function that's gone. If the function comes back, it's new.
-- Twins, which are functions with exactly the same structure, can only be told apart by their names and files. Those that neither tells apart pair in the order of their files and lines, so they may trade allowances.
+- Twins, which are functions with exactly the same structure, can only be told apart by their names and files. Those that neither tells apart pair in the order of their files and lines, so they may trade allowances. Twins have the same score, so that only matters if their allowances differ, as after a grant by hand.

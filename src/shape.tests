@@ -86,6 +86,17 @@ test "the digests of many kinds of code stay as they were" {
   ]
 }
 
+// Older baselines have no word for such an else, and hold the shape of the second of each pair.
+test "a function with an else that its nodes don't show still resembles what was saved for it" {
+  (now, saved) = each(
+    ("def f():\n if a: ...\n else:\n  if b: ...", "def f():\n if a: ...\n elif b: ..."),
+    ("def f():\n if a: ...\n else: ...", "def f():\n if a: ..."),
+    ("def f():\n try: ...\n except: ...\n else: ...", "def f():\n try: ...\n except: ..."),
+  )
+
+  expect shape_of(now).percent_alike(shape_of(saved)) >= 50
+}
+
 test "indenting a statement changes the digest" {
   expect shape_of("def f():\n if a:\n  g()\n g()").digest
     != shape_of("def f():\n if a:\n  g()\n  g()").digest

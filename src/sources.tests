@@ -72,24 +72,23 @@ test "drawn functions keep their own allowances when they're moved, renamed and 
   for verdict in verdicts {
     at = verdict.ancestor else panic("a function that only moved counts as new")
     (entry, now) = (first.functions[at], verdict.function.identity)
-    expect entry.shape == now.shape
+    expect entry.shape == now.shape and verdict.allowance == verdict.function.score()
 
     // Twins may take each other's places, as NOTES.md says.
     if first.functions.count(other => other.shape == now.shape) == 1 {
       expect first_name(entry.name) == first_name(now.name)
-      expect verdict.allowance == verdict.function.score()
     }
   }
 }
 
-// An elif has the same tree as an if that's alone in an else, so these two are twins.
-fn flat(name: Str) -> Text { "def {name}():\n if a: pass\n elif b: pass\n" }
-fn nested(name: Str) -> Text { "def {name}():\n if a: pass\n else:\n  if b: pass\n" }
+fn twin(name: Str) -> Text { "def {name}():\n if a: pass\n elif b: pass\n" }
 
+// The second of two twins has been granted more by hand.
 fn allowances_of_twins(after: Str) -> List<Int> {
   Fs.files.clear()
-  append("app/old.py", flat("f") + nested("g"))
-  first = start()
+  append("app/old.py", twin("f") + twin("g"))
+  var first = start()
+  first.functions[1].allowance = 4
 
   Fs.files.clear()
   append("app/new.py", after)
@@ -97,15 +96,15 @@ fn allowances_of_twins(after: Str) -> List<Int> {
 }
 
 test "twins are told apart by a name, and otherwise pair in order" {
-  expect allowances_of_twins(nested("g") + flat("f")) == [4, 2]
-  expect allowances_of_twins(nested("g") + flat("x")) == [4, 2]
-  expect allowances_of_twins(flat("x") + nested("y")) == [2, 4]
-  expect allowances_of_twins(nested("y") + flat("x")) == [2, 4]
+  expect allowances_of_twins(twin("g") + twin("f")) == [4, 2]
+  expect allowances_of_twins(twin("g") + twin("x")) == [4, 2]
+  expect allowances_of_twins(twin("x") + twin("y")) == [2, 4]
+  expect allowances_of_twins(twin("y") + twin("x")) == [2, 4]
 }
 
 test "a renamed function doesn't take the allowance of a simpler one that only lacks its else" {
   (simple, complex, score) = each(
-    (flat("f"), nested("g"), 4),
+    ("def f():\n if a: b()\n elif c: d()\n", "def g():\n if a: b()\n else:\n  if c: d()\n", 4),
     ("def f():\n if a: b()\n", "def g():\n if a: b()\n else: ...\n", 2),
   )
 

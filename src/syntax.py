@@ -93,12 +93,15 @@ def functions(module):
 
 
 def outline(name, function, lines):
-    marks, words = [], []
+    marks, words, hidden_elses = [], [], []
     pending = [(function, "body", node, 0, None) for node in reversed(function.body) if is_code(node)]
     while pending:
         parent, field, node, nesting, outer_operator = pending.pop()
         for construct, line in constructs(node, parent, outer_operator, lines):
             marks.append(Mark(construct, line, nesting))
+
+        if has_hidden_else(node, lines):
+            hidden_elses.append(f"else:{len(words)}")
 
         children = parts(node, lines)
         words.append(f"{field}:{type(node).__name__}:{len(children)}")
@@ -107,7 +110,7 @@ def outline(name, function, lines):
             pending.append((node, child_field, child, nesting + deeper, operator))
 
     marks.sort(key=lambda mark: mark.line)
-    return Outline(name, function.lineno, marks, " ".join(words))
+    return Outline(name, function.lineno, marks, " ".join(words + hidden_elses))
 
 
 def parts(node, lines):
@@ -153,7 +156,7 @@ def constructs(node, parent, outer_operator, lines):
     elif kind is ast.BoolOp and type(node.op) is not outer_operator:
         yield CHAINS[type(node.op), outer_operator], node.lineno
 
-    if isinstance(node, ast.stmt) and getattr(node, "orelse", None) and not has_elif(node, lines):
+    if has_else(node, lines):
         yield Construct.else_clause, else_line(node, lines)
 
 
@@ -174,6 +177,18 @@ def has_elif(node, lines):
         and isinstance(node.orelse[0], ast.If)
         and lines[node.orelse[0].lineno - 1].lstrip().startswith("elif")
     )
+
+
+def has_else(node, lines):
+    return isinstance(node, ast.stmt) and getattr(node, "orelse", None) and not has_elif(node, lines)
+
+
+def has_hidden_else(node, lines):
+    """Finds an else whose nodes alone would be taken for an elif, or for no else at all."""
+    if not has_else(node, lines):
+        return False
+    inside = [type(child) for child in node.orelse if is_code(child)]
+    return not inside or (isinstance(node, ast.If) and inside == [ast.If])
 
 
 def else_line(node, lines):

@@ -26,8 +26,9 @@ pub data Outline {
   line: u32,
   marks: List<Mark>,  // in the order of their lines
 
-  // A word for each node of the body's tree, with no names, literals or positions. Baselines hold
-  // hashes of these words, so if they change, saved functions can only be paired by name.
+  // A word for each node of the body's tree, with no names, literals or positions, and then one for
+  // each else that those don't show, so that the structure decides the score. Baselines hold hashes
+  // of these words, so if they change, saved functions can only be paired by name.
   structure: Text,
 }
 
