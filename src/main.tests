@@ -91,6 +91,21 @@ test "an offender is shown with its account and where its allowance came from" w
   })
 }
 
+test "a short function can't get worse by moving to another file" with scenarios {
+  with_baseline(() => {
+    write_file("shop/cart.py", cart.cut_text("def clear").0)
+    write_file(
+      "shop/empty.py",
+      "def clear(items):\n    if items is not None:\n        items.clear()",
+    )
+    outcome = run_command(each("check shop", "update shop"))
+    expect outcome.exit_code == 1
+      and outcome.stdout.starts_with(
+        "empty.py:1: clear scores 1, over its allowance of 0, inherited from clear in cart.py\n"
+      )
+  })
+}
+
 test "a copy is a new function" with scenarios {
   with_baseline(() => {
     write_file("shop/basket.py", cart)
