@@ -52,6 +52,13 @@ pub fn pair(before: [Identity], after: [Identity]) -> Pairs {
     }
   }
 
+  // Nor is one that keeps its name, wherever it goes and however much it's edited.
+  claim every i in 0..before.size {
+    every j in 0..after.size {
+      if kept_its_name(before, i, after, j) { result.ancestors[j] == i }
+    }
+  }
+
   // If nothing has changed, each function is its own ancestor, even among twins of one name.
   claim if before == after {
     every j, ancestor in result.ancestors { ancestor == j }
@@ -143,6 +150,20 @@ spec fn is_rival(own: [Identity], at: Int, others: [Identity], other: Int) -> Bo
   (own[at].file == others[other].file and own[at].name == others[other].name)
     or (own[at].shape.digest == others[other].shape.digest
       and not any k in 0..own.size { stayed(own, k, others, other) })
+}
+
+// These two have the same name, whatever their files and structures, and neither has a rival.
+pub spec fn kept_its_name(before: [Identity], i: Int, after: [Identity], j: Int) -> Bool {
+  before[i].name == after[j].name
+    and (every other in 0..after.size { other == j or not is_name_rival(before, i, after, other) })
+    and every other in 0..before.size { other == i or not is_name_rival(after, j, before, other) }
+}
+
+// Whether `others[other]` has the name or the structure of `own[at]`, and hasn't stayed where it
+// was.
+spec fn is_name_rival(own: [Identity], at: Int, others: [Identity], other: Int) -> Bool {
+  (own[at].name == others[other].name or own[at].shape.digest == others[other].shape.digest)
+    and not any k in 0..own.size { k != at and stayed(own, k, others, other) }
 }
 
 // This settles nearly every function in an ordinary run, and leaves the rounds little to group.

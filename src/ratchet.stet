@@ -58,6 +58,13 @@ pub fn review(baseline: Baseline, functions: [Function]) -> Review {
     }
   }
 
+  // Nor can one that keeps its name get a new allowance by moving, however much it's edited.
+  claim every i, entry in baseline.functions {
+    every j, verdict in result.verdicts {
+      if pairing.kept_its_name(before, i, after, j) { verdict.allowance == entry.allowance }
+    }
+  }
+
   // If no function has changed its file, name or structure, each has its own entry.
   claim if before == after {
     every i, verdict in result.verdicts { verdict.ancestor == i }
