@@ -73,9 +73,10 @@ So both comprehensions in `[x for x in a if any(y for y in x)]` are at depth 0, 
 A function takes the allowance of the first of these that the baseline still has unpaired:
 1. The same name in the same file, preferring the same structure and then the most alike.
 2. Exactly the same structure, preferring the same name and then the same file.
-3. A structure that's at least 50% alike, preferring the same name and then the most alike.
+3. The same name in another file, preferring the most alike.
+4. A structure that's at least 50% alike, preferring the most alike.
 
-Structure is the body's syntax tree without names, literals or docstrings. Likeness is estimated from a fingerprint, usually to within 10 percentage points. So a function that's moved and much changed at once may count as new. To avoid that, run `update` between the two.
+A name includes the classes and functions around it, as in `Cart.total`. Structure is the body's syntax tree without names, literals or docstrings. Likeness is estimated from a fingerprint, usually to within 10 percentage points. So a function that's renamed and edited at once may count as new, and for a short one, adding an `if` is enough. To avoid that, run `update` between the two.
 
 ## What's proved, and what isn't
 The proofs start from what Python reports of each function and from its fingerprint, and they cover the runs that finish. They stop at the values that are handed over to be printed or saved.
@@ -86,6 +87,7 @@ Proved of scores:
 
 Proved of pairing:
 - A function that's only moved or renamed keeps its own allowance, if nothing else could be taken for it. That leaves out two cases: its old or new name belongs to another function in that file, or it has a twin (a function of exactly the same structure) that hasn't stayed put under a name that its file defines once.
+- So does one that keeps its name, wherever it goes and however much it's edited. That leaves out the case where another function has its name, or its old or new structure, and hasn't stayed put in that way.
 - In every case, pairing follows the order above. An old and a new function that match are only kept apart if one of them has a partner that's at least as close, and two that don't match are never paired.
 - No old function passes its allowance to two.
 

@@ -17,14 +17,14 @@ type Resemblance = any_shape | alike | exact
 
 // Each round pairs what the earlier ones left. A file can define a name several times, as for a
 // property's getter and setter, and the first two rounds sort those out. A name in another file
-// isn't enough by itself, since one `main` has nothing to do with the next.
+// counts for less than an exact structure, since one `main` may have nothing to do with the next.
 table Round          | same_file: Bool | same_name: Bool | resemblance: Resemblance {
   unchanged          | true            | true            | :exact
   edited             | true            | true            | :any_shape
   moved              | false           | true            | :exact
   renamed            | true            | false           | :exact
   moved_and_renamed  | false           | false           | :exact
-  moved_and_edited   | false           | true            | :alike
+  moved_and_edited   | false           | true            | :any_shape
   renamed_and_edited | false           | false           | :alike
 }
 
@@ -109,11 +109,8 @@ spec fn closeness(was: Identity, now: Identity) -> Int {
     return if same_name { 5000 } else if same_file { 4000 } else { 3000 }
   }
 
-  if percent >= 50 {
-    return if same_name { 2000 + percent } else { 1000 + percent }
-  }
-
-  0
+  if same_name { return 2000 + percent }
+  if percent >= 50 { 1000 + percent } else { 0 }
 }
 
 // One of these two has a partner that's at least as close as the other is.

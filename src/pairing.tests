@@ -24,10 +24,20 @@ test "functions of one name are told apart by their shapes" {
   expect ancestors(before, [function("a", "f", 8), function("a", "f", each(0, 1))]) == [1, 0]
 }
 
-test "a moved or renamed function has to be at least half alike" {
-  (file, name) = each(("b", "f"), ("a", "g"), ("b", "g"))
-  expect ancestors([function("a", "f", 0)], [function(file, name, 4)]) == [0]
-  expect ancestors([function("a", "f", 0)], [function(file, name, 5)]) == [none]
+test "a renamed function has to be at least half alike" {
+  file = each("a", "b")
+  expect ancestors([function("a", "f", 0)], [function(file, "g", 4)]) == [0]
+  expect ancestors([function("a", "f", 0)], [function(file, "g", 5)]) == [none]
+}
+
+test "a moved function that keeps its name needn't be alike at all" {
+  expect ancestors([function("a", "f", 0)], [function("b", "f", each(4, 5, 8))]) == [0]
+}
+
+test "a name in another file comes after an exact structure, and before any other resemblance" {
+  before = [function("a", "f", 0)]
+  expect ancestors(before, [function("b", "f", 8), function("a", "g", 0)]) == [none, 0]
+  expect ancestors(before, [function("b", "f", 8), function("a", "g", 1)]) == [0, none]
 }
 
 test "of two edited copies, the one with the old name inherits" {
@@ -63,7 +73,7 @@ fn slow_ancestors(before: [Identity], after: [Identity]) -> List<Size?> {
       (file, name) = (was.file == now.file, was.name == now.name)
       (exact, percent) = (was.shape == now.shape, slow_percent(was.shape, now.shape))
       alike = percent >= 50
-      reasons = [file and name, name and exact, file and exact, exact, name and alike, alike]
+      reasons = [file and name, name and exact, file and exact, exact, name, alike]
       if reasons.find(true) is some(rank) { ranked.push((rank, -percent, new_at, old_at)) }
     }
   }
