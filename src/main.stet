@@ -75,10 +75,9 @@ fn check(folder: Path) -> u8 {
   claim never uses files except [files.read]
   claim if succeeds {
     any review_project(read, current) returned review {
-      read == folder
-        and last decode_baseline returned decoded
-        and decoded == current
-        and (result == passed) == review.passes()
+      read == folder and (result == 0) == review.passes() and any io.read(from, _) returned saved {
+        from == baseline_path(folder) and decode_baseline(_, saved) returned current
+      }
     }
   }
 
@@ -119,6 +118,12 @@ fn explain(file: cli.File) -> u8 {
 }
 
 fn run(command: Command) -> u8 {
+  claim if command is :check(folder) {
+    init never called
+      and update never called
+      and if succeeds { check(project(folder)) returned result }
+  }
+
   match command {
     :init(folder, options) => init(project(folder), options)
     :check(folder) => check(project(folder))
@@ -144,6 +149,9 @@ fn report_errors(messages: [Text]) -> u8 {
 }
 
 fn main() -> u8 {
+  claim every run(_) returned code { result == code }
+  claim if run failed { result == 2 }
+
   command = cli.read<Command>("ratchet") catch e { return cli.report(e) }
   run(command) catch e {
     match e {

@@ -15,8 +15,11 @@ pub fn read_file(path: Path, name: Str) -> List<Function> {
     any io.read(from, _) returned source {
       from == path
         and any Syntax.outlines(parsed) returned outlines {
-          parsed == source
-            and result.map(function => function.marks) == outlines.map(outline => outline.marks)
+          parsed == source and result.size == outlines.size and every i, outline in outlines {
+            result[i].identity.full_name() == (name, outline.name)
+              and result[i].identity.shape == Shape.of(outline.structure)
+              and result[i].marks == outline.marks
+          }
         }
     }
   }
@@ -36,8 +39,10 @@ pub fn read_file(path: Path, name: Str) -> List<Function> {
 // an update would drop that file's allowances.
 pub fn read_project(folder: Path, exclude: [Pattern]) -> List<Function> {
   claim if succeeds {
-    read_file never failed and any python_files(_, _) returned files {
-      every file in files { read_file(file.path, file.name) returned _ }
+    read_file never failed and any python_files(searched, skipped) returned files {
+      searched == folder
+        and skipped == exclude
+        and every file in files { read_file(file.path, file.name) returned _ }
     }
   }
 
