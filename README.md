@@ -95,15 +95,17 @@ Proved of the baseline:
 - The first baseline allows each function its score, or the floor if that's more. The code that it was made from passes.
 - Each function is judged by one old function's allowance, or else by the limit. `check` gives its 0 just if every score is within that, and only after it has read and judged every file that it found. It changes no file.
 - The tightened baseline keeps the policy, and allows no function more than it was just judged by. It leaves no slack above the floor, takes away no points that are in use, and lowers nothing past the floor.
-- If a file defines a name once, both before and after an update, that name's allowance doesn't rise.
+- `init` saves only that first baseline, and `update` only the tightened form of the one that it replaces.
+- If a file defines a name once, both before and after an update, that name's allowance doesn't rise. A property's getter and setter share a name, so this leaves them out.
 - A second update of the same code changes nothing, and finds the same offenders.
 
 Only tested:
 - The Python that reads the code, and that scores follow the tables above. So is the part of "comments never count" which says that they change nothing but line numbers. These are tried on drawn mixtures of all the constructs.
-- That moving or renaming a function leaves its fingerprint as it was, that fingerprints stay as they were saved, and how well they estimate likeness. "The same structure" means the same 64-bit hash of it.
+- That moving or renaming a function leaves its fingerprint as it was, that twins have the same score, that fingerprints stay as they were saved, and how well they estimate likeness. "The same structure" means the same 64-bit hash of it.
 - Who wins a tie in pairing, which is compared with a slow model, and that pairing always finishes.
 - Printing, including that the printed points add up to the printed score.
-- Finding the files, the options, the other exit codes, and that `init` and `update` save the baseline that was worked out and read it back. That includes crashes, disk faults and two runs at once.
+- Finding the files, reading the options, and the exit codes of runs that don't fail, apart from `check`'s 0.
+- That a saved baseline reads back the same, even after a crash, a disk fault or two runs at once.
 
 Checked at run time: a baseline that's read has no negative allowance, limit or floor, and no invalid pattern.
 

@@ -58,6 +58,16 @@ fn review_project(folder: Path, current: Baseline) -> Review {
 
 fn init(folder: Path, options: Init) -> u8 {
   claim never uses files except [files.read, io.save_new]
+  claim if succeeds { io.save_new returned _ }
+  claim before io.save_new(path, saved) {
+    any sources.read_project(read, exclude) returned functions {
+      asked = Policy { limit: options.limit, floor: options.floor, exclude: options.exclude }
+      read == folder
+        and exclude == asked.exclude
+        and path == baseline_path(folder)
+        and saved == ratchet.first_baseline(asked, functions).encode().bytes
+    }
+  }
 
   policy = Policy { limit: options.limit, floor: options.floor, exclude: options.exclude }
   first = ratchet.first_baseline(policy, sources.read_project(folder, policy.exclude))
@@ -94,12 +104,24 @@ fn check(folder: Path) -> u8 {
 
 fn update(folder: Path) -> u8 {
   claim never uses files except [files.read, io.update]
+  claim before io.update(path) { path == baseline_path(folder) and io.update never called }
+  claim if succeeds { io.update returned _ }
 
   // Updates take turns, and each reads the baseline during its own, so that a slow one can't put
   // back an allowance that a quick one has lowered.
   path = baseline_path(folder)
   var message = "", passes = false
   io.update(path, saved => {
+    // What replaces a baseline is that same baseline, tightened.
+    claim if succeeds {
+      any review_project(read, current) returned review {
+        read == folder
+          and saved is some(bytes)
+          and decode_baseline(_, bytes) returned current
+          and result == review.tightened.encode().bytes
+      }
+    }
+
     current = decode_baseline(path, saved else fail BaselineProblem.missing(path))
     review = review_project(folder, current)
     message = report.offenders(current, review) + report.changes(current, review)
