@@ -5,6 +5,8 @@
 - **May a simple function grow at all?** The spec says that scores don't rise, so by default even a rise from 0 to 1 offends. A team that finds this too strict can set a `floor`, below which no allowance is tightened.
 - **Who inherits when a body is renamed and its old name is reused,** as by a thin wrapper? The spec pairs by name first, so the wrapper does, and the renamed body counts as new.
 - **Is a name enough to follow a function to another file?** The spec pairs by name, and stops a moved function's score from rising, so it is. But if one `main` is deleted and an unrelated one is added before the next update, the new one inherits too. The alternative is to ask for resemblance as well, which lets a short function get worse as it moves.
+- **Should a short function that's renamed and edited at once still be followed?** It needs to be 50% alike, and two in five of the standard library's functions aren't after gaining `if a is None: return None`. They count as new, so their scores can rise to the limit. A lower bar would follow more of them, and let more strangers inherit.
+- **Should functions of one name in one file be told apart by more than their bodies?** The spec pairs by name and then by resemblance, so decorators aren't looked at. If code moves from a property's getter to its setter, the allowance goes with it, and the setter's score can rise. If an overloaded function is wholly rewritten as one of its stubs is removed, it can get that stub's allowance. The alternative is names such as `Cart.total.setter`, which saved baselines don't have.
 
 ## Rules that must always hold
 1. The points in a function's account add up exactly to its score.
@@ -18,6 +20,7 @@
 ## Other rules
 - Only a `def`'s body is scored. Code outside any function isn't, and an inner function's decorators and defaults count toward the function around it.
 - Only regular files that end in .py are read. Hidden files and folders, virtual environments (folders with a pyvenv.cfg) and symbolic links are skipped.
+- An `--exclude` pattern is relative to FOLDER, and not to the current folder. One that matches nothing isn't an error.
 - If any file doesn't parse, every such file is named, and nothing is judged or saved.
 - `init` never replaces a baseline, and `check` and `update` refuse one that's missing or damaged.
 - `update` tightens even if there are offenders. They keep the allowance that they're over, and it exits with 1.
