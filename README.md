@@ -93,7 +93,7 @@ Proved of pairing:
 
 Proved of the baseline:
 - The first baseline allows each function its score, or the floor if that's more. The code that it was made from passes.
-- Each function is judged by one old function's allowance, or else by the limit. `check` gives its 0 just if every score is within that, and only after it has read and judged every file that it found. It changes no file.
+- Each function is judged by one old function's allowance, or else by the limit. `check` gives its 0 just if every score is within that, and only after it has read and judged every file that it found. It changes no file, and if it fails, it exits with 2.
 - The tightened baseline keeps the policy, and allows no function more than it was just judged by. It leaves no slack above the floor, takes away no points that are in use, and lowers nothing past the floor.
 - `init` saves only that first baseline, and `update` only the tightened form of the one that it replaces.
 - If a file defines a name once, both before and after an update, that name's allowance doesn't rise. A property's getter and setter share a name, so this leaves them out.

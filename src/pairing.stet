@@ -292,10 +292,10 @@ fn pair_in_order(group: Group, edit pairs: Pairs, scope: ProofOnly<Scope>) {
   claim scope.allows(old pairs, pairs) and scope.is_finished(pairs)
 
   for i, ancestor in group.before {
-    invariant scope.allows(old pairs, pairs) and i <= group.after.size
-
-    // Both sides are paired up to the same point, and no further.
+    // The old side is paired up to this point, and no further.
     invariant every k, one in group.before { (pairs.heirs[one.at] is none) == (k >= i) }
+
+    // So is the new side.
     invariant every k, one in group.after { (pairs.ancestors[one.at] is none) == (k >= i) }
 
     heir = group.after.get(i) else return
