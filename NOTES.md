@@ -1,12 +1,7 @@
 # Notes
 
 ## Open questions about the spec
-- **What may a new function score?** The spec doesn't say. It gets the baseline's `limit`, which is 10 unless `init --limit` set another.
-- **May a simple function grow at all?** The spec says that scores don't rise, so by default even a rise from 0 to 1 offends. A team that finds this too strict can set a `floor`, below which no allowance is tightened.
-- **Who inherits when a body is renamed and its old name is reused,** as by a thin wrapper? The spec pairs by name first, so the wrapper does, and the renamed body counts as new.
-- **Is a name enough to follow a function to another file?** The spec pairs by name, and stops a moved function's score from rising, so it is. But if one `main` is deleted and an unrelated one is added before the next update, the new one inherits too. The alternative is to ask for resemblance as well, which lets a short function get worse as it moves.
-- **Should a short function that's renamed and edited at once still be followed?** It needs to be 50% alike, and two in five of the standard library's functions aren't after gaining `if a is None: return None`. They count as new, so their scores can rise to the limit. A lower bar would follow more of them, and let more strangers inherit.
-- **Should functions of one name in one file be told apart by more than their bodies?** The spec pairs by name and then by resemblance, so decorators aren't looked at. If code moves from a property's getter to its setter, the allowance goes with it, and the setter's score can rise. If an overloaded function is wholly rewritten as one of its stubs is removed, it can get that stub's allowance. The alternative is names such as `Cart.total.setter`, which saved baselines don't have.
+- **Should a grant that's already in OLD explain a rise?** The ticket asks only that the function's grants cover it, so it does. If an allowance is lowered by hand and raised by hand again before `update` or `grant` has saved the file, or an older baseline is put back, the old grant covers those points again, and `audit` prints it and passes. The alternative is to count only the grants that OLD lacks, or holds in full.
 
 ## Rules that must always hold
 1. The points in a function's account add up exactly to its score.
@@ -16,6 +11,10 @@
 5. A function that's only moved or renamed keeps its allowance, and so does one that's moved and edited under the same name, unless a namesake or a twin is taken for it.
 6. A check passes only if it read every file, and no function scores more than its allowance.
 7. A run that fails or is killed never leaves a damaged baseline, or one made from part of the code.
+8. A grant changes no other function's allowance.
+9. If `check` and `audit` both pass, every point that a function scores above what OLD allows it is covered by a grant that `audit` printed.
+10. A grant is held by one function at most, and no command but `grant` brings back points that were paid back.
+11. Grants and updates that run at once lose none of each other's work.
 
 ## Other rules
 - Only a `def`'s body is scored. Code outside any function isn't, and an inner function's decorators and defaults count toward the function around it.
@@ -27,4 +26,14 @@
 - `update` records a new function at its score (or the floor), so the limit is only its allowance until then.
 - Raising the floor by hand raises no allowance, and a new function gets no more than the limit even if the floor is above that.
 - `update` drops the allowance of a function that's gone. If the function comes back, it's new.
-- Twins, which are functions with exactly the same structure, can only be told apart by their names and files. Those that neither tells apart pair in the order of their files and lines, so they may trade allowances. Twins have the same score, so that only matters if their allowances differ, as after a grant by hand.
+- Twins, which are functions with exactly the same structure, can only be told apart by their names and files. Those that neither tells apart pair in the order of their files and lines, so they may trade allowances. Twins have the same score, so that only matters if their allowances differ, as after a grant to one of them.
+- By default even a rise from 0 to 1 offends. Only a floor gives a simple function room to grow.
+- If a body is renamed and its old name is reused, as by a thin wrapper, the wrapper inherits, and the body counts as new.
+- A name is enough to follow a function to another file. So if one `main` is deleted and an unrelated one is added before the next update, the new one inherits.
+- Functions of one name in one file are told apart only by their bodies, and not by decorators. If code moves from a property's getter to its setter, the allowance goes with it. An overloaded function that's wholly rewritten as one of its stubs is removed can get that stub's allowance.
+- `grant` saves an offender under today's file, name and structure, and leaves the other entries where they are. The exception is a twin of the same name that's earlier in the same file, which is saved too, with the allowance that it has, since it would otherwise take the grant.
+- A place is compared as text, so `./cart.py:1` isn't `cart.py:1`, and every wrong one is named. If `check` replaces characters in a file's name, either spelling will do, and the printed one stands for every offender that's printed that way.
+- A reason is saved as it's given, and one `grant` has one reason: if `--reason` is repeated, the last counts. A line break is any of Unicode's, and other control characters are replaced when it's printed.
+- A baseline is damaged if a grant has no points or an invalid reason, or if a function's grants overlap or are out of order.
+- Points that are paid back by hand stop counting at once, and leave the file at the next `update` or `grant`.
+- `audit` compares exclusions as text, and counts a repeated one once. A higher limit is also a rise for each function that neither baseline has.
