@@ -1,6 +1,7 @@
 // The saved allowances. The file is meant to be committed, so it has one function on each line.
 import glob
 import json { Json }
+import ./grants { Grants }
 import ./pairing { Identity }
 import ./shape { Shape }
 
@@ -13,13 +14,27 @@ pub data Policy is Json {
   exclude: List<Pattern>,
 }
 
-pub data Entry is Json { file: Text, name: Text, allowance: Points, shape: Shape }
+pub data Entry {
+  file: Text,
+  name: Text,
+  allowance: Points,
+  grants: Grants = [],  // may reach above an allowance that was lowered by hand
+  shape: Shape,
+}
+
+pub Entry is Json { omits_defaults = true }
 
 pub data Baseline { policy: Policy, functions: List<Entry> }
 pub Baseline is Json { is_saved = true }
 
-pub fn Entry.of(function: Identity, allowance: Points) -> Entry {
-  Entry { file: function.file, name: function.name, allowance, shape: function.shape }
+pub fn Entry.of(function: Identity, allowance: Points, held: Grants = []) -> Entry {
+  Entry {
+    file: function.file,
+    name: function.name,
+    allowance,
+    grants: grants.left_at(held, allowance),
+    shape: function.shape,
+  }
 }
 
 pub fn Entry.identity(self) -> Identity { Identity { file: @file, name: @name, shape: @shape } }

@@ -29,3 +29,26 @@ test "a damaged baseline is refused" {
 
   expect Baseline.decode(sample().replace(good, bad)) fails json.Error { .. }
 }
+
+const two_grants = `"grants":[{"start":1,"end":2,"reason":"A"},{"start":2,"end":4,"reason":"B"}],`
+
+fn sample_with_grants() -> Text { sample().replace(`"shape"`, two_grants + `"shape"`) }
+
+test "grants are saved on their function's line, after its allowance" {
+  read = Baseline.decode(sample_with_grants())
+  expect read.functions[0].grants.map(grant => grant.reason) == ["A", "B"]
+  expect read.encode() == sample_with_grants()
+}
+
+test "a damaged grant is refused" {
+  (good, bad) = each(
+    (`"start":1`, `"start":-1`),
+    (`"start":1`, `"start":2`),
+    (`"start":2`, `"start":1`),
+    (`,"reason":"A"`, ""),
+    (`"A"`, `" "`),
+    (`"A"`, `"A\nB"`),
+  )
+
+  expect Baseline.decode(sample_with_grants().replace(good, bad)) fails json.Error { .. }
+}

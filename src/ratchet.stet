@@ -1,5 +1,6 @@
 // The rules of the ratchet: what each function is allowed, who offends, and the next baseline.
 import ./baseline { Baseline, Entry, Points, Policy }
+import ./grants { Grants }
 import ./pairing { Identity }
 import ./score
 import ./syntax { Mark }
@@ -28,6 +29,7 @@ pub data Verdict {
   function: Function,
   ancestor: Size?,  // the entry of the baseline that the allowance comes from
   allowance: Points,
+  grants: Grants,  // those of that entry that haven't been paid back
 }
 
 pub fn Verdict.offends(self) -> Bool { @function.score() > @allowance }
@@ -106,6 +108,21 @@ pub fn review(baseline: Baseline, functions: [Function]) -> Review {
     entry.allowance >= baseline.policy.floor or entry.allowance == result.verdicts[i].allowance
   }
 
+  // **Grants go with the allowance.** A function holds what's left of its one ancestor's, so no two
+  // functions hold the same grant.
+  claim every verdict in result.verdicts {
+    if verdict.ancestor is some(at) {
+      verdict.grants == grants.left_at(baseline.functions[at].grants, verdict.allowance)
+    } else {
+      verdict.grants.is_empty()
+    }
+  }
+
+  // **Paid back for good.** The next baseline has only what's left of those at the new allowance.
+  claim every i, entry in result.tightened.functions {
+    entry.grants == grants.left_at(result.verdicts[i].grants, entry.allowance)
+  }
+
   pairs = pairing.pair(
     baseline.functions.map(entry => entry.identity()),
     functions.map(function => function.identity),
@@ -124,18 +141,17 @@ spec fn is_only_entry(entries: [Entry], at: Int, wanted: Entry) -> Bool {
 }
 
 fn judge(baseline: Baseline, function: Function, ancestor: Size?) -> Verdict {
-  allowance = if ancestor is some(at) {
-    baseline.functions[at].allowance
-  } else {
-    baseline.policy.limit
-  }
+  at = ancestor
+    else return Verdict { function, ancestor, allowance: baseline.policy.limit, grants: [] }
 
-  Verdict { function, ancestor, allowance }
+  entry = baseline.functions[at]
+  held = grants.left_at(entry.grants, entry.allowance)
+  Verdict { function, ancestor, allowance: entry.allowance, grants: held }
 }
 
 // An offender is saved too, with the allowance that it's over, so that it goes on offending.
 fn Verdict.tightened(self, floor: Points) -> Entry {
-  Entry.of(@function.identity, min(@allowance, max(@function.score(), floor)))
+  Entry.of(@function.identity, min(@allowance, max(@function.score(), floor)), @grants)
 }
 
 pub fn Review.passes(self) -> Bool {

@@ -1,3 +1,4 @@
+import ./grants { Grant }
 import ./shape { Shape }
 
 // Functions of one family resemble each other, more so the closer their scores are.
@@ -51,6 +52,38 @@ test "a floor that's raised by hand raises no allowance" {
   var baseline = start([function("f", 1)])
   baseline.policy.floor = 8
   expect allowances(review(baseline, [function("f", 2), function("g", 0)]).tightened) == [1, 5]
+}
+
+const free_items = Grant { start: 4, end: 5, reason: "Free items" }
+const gift_cards = Grant { start: 5, end: 7, reason: "Gift cards" }
+
+fn with_two_grants() -> Baseline {
+  var baseline = start([function("f", 7)])
+  baseline.functions[0].grants = [free_items, gift_cards]
+  baseline
+}
+
+test "grants go with the allowance, and not to a copy or a stranger" {
+  next = review(with_two_grants(), [function("g", 7), function("h", 7)]).tightened
+  expect next.functions.map(entry => entry.grants.size) == [2, 0]
+
+  replaced = review(with_two_grants(), [function("g", 7, family: "y")]).tightened
+  expect replaced.functions[0].grants.is_empty()
+}
+
+test "an update pays grants back, and they stay paid when the score rises again" {
+  paid = review(with_two_grants(), [function("f", 6)]).tightened
+  expect paid.functions[0].grants == [free_items, Grant { ..gift_cards, end: 6 }]
+  expect review(paid, [function("f", 7)]).tightened.functions[0].grants == paid.functions[0].grants
+  expect review(paid, [function("f", 4)]).tightened == start([function("f", 4)])
+}
+
+test "an allowance that's lowered by hand pays grants back" {
+  var baseline = with_two_grants()
+  baseline.functions[0].allowance = 5
+  outcome = review(baseline, [function("f", 7)])
+  expect outcome.verdicts[0].grants == [free_items]
+  expect outcome.tightened.functions[0].grants == [free_items]
 }
 
 type Few = u8 where it <= 2
