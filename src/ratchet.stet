@@ -10,6 +10,8 @@ pub data Function { identity: Identity, line: u32, marks: List<Mark> }
 
 pub fn Function.score(self) -> Int { score.total(@marks) }
 
+pub fn Function.place(self) -> Text { "{@identity.file}:{@line}" }
+
 // The first baseline accepts the code as it is.
 pub fn first_baseline(policy: Policy, functions: [Function]) -> Baseline {
   claim result.policy == policy and result.functions.size == functions.size

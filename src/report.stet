@@ -45,7 +45,7 @@ fn account(marks: [Mark]) -> Text {
 fn safe_line(text: Str) -> Text { "{printf.replace_control_chars(text)}\n" }
 
 fn heading(function: Function) -> Text {
-  "{function.identity.file}:{function.line}: {function.identity.name} scores {function.score()}"
+  "{function.place()}: {function.identity.name} scores {function.score()}"
 }
 
 pub fn explanation(function: Function) -> Text {
