@@ -1,4 +1,4 @@
-// ratchet init | check | update [FOLDER], or ratchet explain FILE
+// ratchet init | check | update | grant [FOLDER], or ratchet explain FILE
 //
 // The baseline is always at the top of the folder that it covers, so that it can't be compared with
 // some other folder, or with only a part of its own.
@@ -7,6 +7,8 @@ import io
 import json
 import system
 import ./baseline { Baseline, Pattern, Points, Policy }
+import ./granting
+import ./grants { Reason }
 import ./ratchet { Review }
 import ./report
 import ./sources
@@ -17,10 +19,11 @@ const could_not_run: u8 = 2
 
 // Scores how hard each Python function is to follow, and stops the scores from rising.
 type Command =
-  | init(folder: cli.File?, Init)  // save today's scores as the first baseline
-  | check(folder: cli.File?)       // list the functions that score more than they're allowed
-  | update(folder: cli.File?)      // check, and then tighten the baseline
-  | explain(file: cli.File)        // account for the score of each function in one file
+  | init(folder: cli.File?, Init)      // save today's scores as the first baseline
+  | check(folder: cli.File?)           // list the functions that score more than they're allowed
+  | update(folder: cli.File?)          // check, and then tighten the baseline
+  | explain(file: cli.File)            // account for the score of each function in one file
+  | grant(folder: cli.File?, Request)  // allow offenders today's scores, and record why
 
 data Init {
   limit: Points = 10,      // the most that a new function may score
@@ -28,8 +31,16 @@ data Init {
   exclude: List<Pattern>,  // skip what matches, as in a .gitignore
 } where floor <= limit, "--floor is above --limit"
 
+data Request {
+  at: Places,      // an offender's place, as check prints it
+  reason: Reason,  // why the exception is made, on one line
+}
+
+type Places = List<Text> where not it.is_empty(), "is needed"
+
 Command is cli.Cli
 Init is cli.Cli { exclude as "--exclude PATTERN" }
+Request is cli.Cli { at as "--at FILE:LINE", reason as "--reason TEXT" }
 
 type BaselineProblem = missing(Path) | exists(Path) | damaged(Path, json.Error)
 
@@ -133,6 +144,38 @@ fn update(folder: Path) -> u8 {
   if passes { passed } else { has_offenders }
 }
 
+fn grant(folder: Path, request: Request) -> u8 {
+  claim never uses files except [files.read, io.update]
+  claim before io.update(path) { path == baseline_path(folder) and io.update never called }
+  claim if succeeds { io.update returned _ }
+
+  // Grants take turns with each other and with updates, so that none undoes another.
+  path = baseline_path(folder)
+  var message = ""
+  io.update(path, saved => {
+    // What replaces a baseline is that same baseline, with the grants that were asked for.
+    claim if succeeds {
+      any granting.grant(current, functions, places, reason) returned granted {
+        places == request.at
+          and reason == request.reason
+          and saved is some(bytes)
+          and decode_baseline(_, bytes) returned current
+          and sources.read_project(folder, current.policy.exclude) returned functions
+          and result == granted.next.encode().bytes
+      }
+    }
+
+    current = decode_baseline(path, saved else fail BaselineProblem.missing(path))
+    functions = sources.read_project(folder, current.policy.exclude)
+    granted = granting.grant(current, functions, request.at, request.reason)
+    message = report.granted(granted.offenders)
+    granted.next.encode().into_bytes()
+  })
+
+  io.write_stdout(message)
+  passed
+}
+
 fn explain(file: cli.File) -> u8 {
   functions = sources.read_file(file.path(), file.text())
   io.write_stdout(functions.map(function => report.explanation(function)).join(""))
@@ -151,6 +194,7 @@ fn run(command: Command) -> u8 {
     :check(folder) => check(project(folder))
     :update(folder) => update(project(folder))
     :explain(file) => explain(file)
+    :grant(folder, request) => grant(project(folder), request)
   }
 }
 
@@ -180,6 +224,8 @@ fn main() -> u8 {
       BaselineProblem(problem) => report_errors([problem.message()])
       sources.InvalidFiles(invalid) =>
         report_errors(invalid.files.map(file => report.invalid_file(file)))
+      granting.NotOffenders(wrong) =>
+        report_errors(wrong.places.map(place => report.not_an_offender(place)))
       io.Error(reason) => report_errors(["{reason}"])
     }
   }

@@ -53,6 +53,12 @@ test "explain says why it can't read a file" with scenarios {
 
 const baseline_file = "shop/complexity-baseline.json"
 
+const judging_commands: List<Text> = [
+  "check shop",
+  "update shop",
+  "grant --at cart.py:1 --reason Why shop",
+]
+
 fn with_baseline(scene: fn()) {
   with_tool(() => {
     expect run_command("init shop --limit 3")
@@ -137,7 +143,7 @@ test "every file that doesn't parse is named, and nothing is saved" with scenari
     saved = read_file(baseline_file)
     write_file("shop/cart.py", "def f(:")
     write_file("shop/till.py", "\ndef f(:")
-    expect run_command(each("check shop", "update shop"))
+    expect run_command(each(judging_commands))
       == refused("cart.py:1: invalid syntax\nratchet: till.py:2: invalid syntax")
     expect read_file(baseline_file) == saved
     expect run_command("init").exit_code == 2 and read_file("complexity-baseline.json") is none
@@ -153,8 +159,7 @@ test "a file or a folder that can't be read stops the run, and nothing is saved"
     write_file("shop/more/till.py", "def pick(a, b): return a or b")
     main_host().edit_disk(disk => disk.denied = [denied])
 
-    expect run_command(each("check shop", "update shop"))
-      == refused("\"{named}\": access is denied")
+    expect run_command(each(judging_commands)) == refused("\"{named}\": access is denied")
     expect run_command("init").exit_code == 2
     expect read_file(baseline_file) == saved and read_file("complexity-baseline.json") is none
   })
@@ -170,7 +175,7 @@ test "init won't replace a baseline" with scenarios {
 }
 
 test "a missing or damaged baseline isn't taken for an empty one" with scenarios {
-  command = each("check shop", "update shop")
+  command = each(judging_commands)
   with_tool(() => {
     expect run_command(command)
       == refused("{baseline_file} is missing, and `ratchet init` makes the first one")
@@ -274,4 +279,132 @@ test "two commands at once act as if one ran after the other" with scenarios {
 
 test "of two inits at once, only one saves" with scenarios {
   with_tool(() => check_concurrent("init shop --floor 9", "init shop"))
+}
+
+// The project that the tests of grants start from. `total` scores 4, and `tax` 1.
+const total = """
+  def total(items, member):
+      result = 0
+      for item in items:
+          if item.on_sale and member:
+              continue
+          result += item.price * item.count
+      return round(result, 2)
+
+  """
+
+const tax = "def tax(price, exempt):\n    if exempt:\n        return 0\n    return price / 5\n"
+
+// This scores 7.
+const postage = """
+  def postage(parcel):
+      while parcel.next:
+          try:
+              parcel = parcel.next.load()
+          except KeyError:
+              if parcel.lost or parcel.late:
+                  raise
+
+  """
+
+fn free_items() -> Text { total.replace("member:", "member or item.free:") }
+
+fn gift_cards(condition: Str = "member and member.card") -> Text {
+  free_items()
+    .replace("    return", "    if {condition}:\n        result -= member.card\n    return")
+}
+
+fn refunds() -> Text { tax.replace("exempt:", "exempt or price < 0:") }
+
+const top_baseline = "complexity-baseline.json"
+
+// Saves the first baseline, with a copy in main.json, and then makes three offenders.
+fn with_offenders(scene: fn()) {
+  scenarios.run(main, autostart: false, files: [("cart.py", "{total}\n{tax}")], () => {
+    expect run_command("init --limit 5").exit_code == 0
+    write_file("main.json", read_file(top_baseline) else panic("init saves a baseline"))
+    write_file("cart.py", "{free_items()}\n{refunds()}")
+    write_file("ship.py", postage)
+    scene()
+  })
+}
+
+// Grants `total` 4 to 5 and then 5 to 7, and `postage` 5 to 7. `tax` still offends.
+fn with_grants(scene: fn()) {
+  with_offenders(() => {
+    expect run_command("grant --at ship.py:1 --at cart.py:1 --at ship.py:1 --reason 'Free items'")
+      == printed(
+        "cart.py:1: total is allowed 5, up from 4\nship.py:1: postage is allowed 7, up from 5"
+      )
+
+    write_file("cart.py", "{gift_cards()}\n{refunds()}")
+    expect run_command("grant --at cart.py:1 --reason 'Gift cards'")
+      == printed("cart.py:1: total is allowed 7, up from 5")
+    scene()
+  })
+}
+
+test "grant excuses the offenders that it names, and no others" with scenarios {
+  with_grants(() => {
+    outcome = run_command("check")
+    expect outcome.stdout.starts_with("cart.py:11: tax scores 2, over its allowance of 1\n")
+    expect outcome.stdout.ends_with("\n1 offender among 3 functions.\n")
+  })
+}
+
+test "grant changes nothing if any place isn't an offender's" with scenarios {
+  with_offenders(() => {
+    expect run_command("grant --at cart.py:1 --reason 'Free items'").exit_code == 0
+    saved = read_file(top_baseline)
+    place = each("cart.py:1", "cart.py:10", "cart.py", "till.py:9")
+    expect run_command("grant --at cart.py:9 --at {place} --reason Refunds")
+      == refused("{place} isn't the place of an offender, as `ratchet check` prints it")
+    expect read_file(top_baseline) == saved
+  })
+}
+
+test "grant needs a place, and a reason on one line" with scenarios {
+  (options, message) = each(
+    ("--at cart.py:1 --reason ' '", "--reason: can't be blank"),
+    ("--at cart.py:1 --reason ''", "--reason: can't be blank"),
+    ("--at cart.py:1 --reason 'a\nb'", "--reason: can't have a line break"),
+    ("--at cart.py:1", "--reason is needed"),
+    ("--reason Why", "--at: is needed"),
+  )
+
+  with_offenders(() => {
+    outcome = run_command("grant {options}")
+    expect outcome.exit_code == 2 and outcome.stdout == "" and outcome.stderr.contains(message)
+    expect read_file(top_baseline) == read_file("main.json")
+  })
+}
+
+test "grant follows a renamed offender, and leaves the rest for update" with scenarios {
+  expected = """
+    0 offenders among 2 functions.
+    Updated the baseline:
+      added    pick in cart.py, with an allowance of 1
+      dropped  clear in cart.py
+    """
+
+  with_baseline(() => {
+    write_file("shop/cart.py", "def pick(a, b): return a or b")
+    write_file("shop/a:b/sums.py", worse(cart).cut_text("def clear").0.replace("total", "amount"))
+    expect run_command("grant shop --at a:b/sums.py:1 --reason Why")
+      == printed("a:b/sums.py:1: amount is allowed 6, up from 5")
+    expect run_command("update shop") == printed(expected)
+  })
+}
+
+test "whatever fails, a grant leaves the old baseline or the new one" with scenarios {
+  with_offenders(() => check_all_or_nothing("grant --at cart.py:1 --at ship.py:1 --reason Why"))
+}
+
+test "grants and updates that run at once lose none of each other's work" with scenarios {
+  (one, other) = ("grant --at cart.py:1 --reason One", "grant --at ship.py:1 --reason Other")
+  (first, second) = each((one, other), (one, one), (one, "update"), ("update", one))
+  with_offenders(() => {
+    write_file("cart.py", free_items())  // The update has `tax` to drop.
+    check_concurrent(first, second)
+  })
 }

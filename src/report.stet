@@ -99,6 +99,25 @@ pub fn changes(baseline: Baseline, review: Review) -> Text {
   "Updated the baseline:\n" + lines.map(line => safe_line("  {line}")).join("")
 }
 
+fn allowance_heading(function: Function, allowance: Int) -> Text {
+  "{function.place()}: {function.identity.name} is allowed {allowance}"
+}
+
+pub fn granted(offenders: [Verdict]) -> Text {
+  var text = ""
+  for was in offenders {
+    text.add(
+      safe_line("{allowance_heading(was.function, was.function.score())}, up from {was.allowance}")
+    )
+  }
+
+  text
+}
+
+pub fn not_an_offender(place: Str) -> Text {
+  "{place} isn't the place of an offender, as `ratchet check` prints it"
+}
+
 pub fn first_baseline(baseline: Baseline) -> Text {
   limit = baseline.policy.limit
   above = baseline.functions.count(entry => entry.allowance > limit)
