@@ -1,4 +1,4 @@
-// ratchet init | check | update | grant [FOLDER], or ratchet explain FILE
+// ratchet init | check | update | grant | grants [FOLDER], or ratchet explain FILE
 //
 // The baseline is always at the top of the folder that it covers, so that it can't be compared with
 // some other folder, or with only a part of its own.
@@ -24,6 +24,7 @@ type Command =
   | update(folder: cli.File?)          // check, and then tighten the baseline
   | explain(file: cli.File)            // account for the score of each function in one file
   | grant(folder: cli.File?, Request)  // allow offenders today's scores, and record why
+  | grants(folder: cli.File?)          // list the functions that hold grants
 
 data Init {
   limit: Points = 10,      // the most that a new function may score
@@ -52,6 +53,14 @@ fn baseline_path(folder: Path) -> Path { "{folder}/complexity-baseline.json" }
 
 fn decode_baseline(path: Path, saved: [u8]) -> Baseline {
   Baseline.decode(saved) catch e { fail BaselineProblem.damaged(path, e) }
+}
+
+fn read_baseline(path: Path) -> Baseline {
+  saved = io.read(path) catch io.Error { reason: :missing, .. } {
+    fail BaselineProblem.missing(path)
+  }
+
+  decode_baseline(path, saved)
 }
 
 // Judges all of the project's code, or fails.
@@ -102,12 +111,7 @@ fn check(folder: Path) -> u8 {
     }
   }
 
-  path = baseline_path(folder)
-  saved = io.read(path) catch io.Error { reason: :missing, .. } {
-    fail BaselineProblem.missing(path)
-  }
-
-  current = decode_baseline(path, saved)
+  current = read_baseline(baseline_path(folder))
   review = review_project(folder, current)
   io.write_stdout(report.offenders(current, review))
   if review.passes() { passed } else { has_offenders }
@@ -176,6 +180,14 @@ fn grant(folder: Path, request: Request) -> u8 {
   passed
 }
 
+fn list_grants(folder: Path) -> u8 {
+  claim never uses files except [files.read]
+
+  review = review_project(folder, read_baseline(baseline_path(folder)))
+  io.write_stdout(report.grant_holders(review))
+  passed
+}
+
 fn explain(file: cli.File) -> u8 {
   functions = sources.read_file(file.path(), file.text())
   io.write_stdout(functions.map(function => report.explanation(function)).join(""))
@@ -195,6 +207,7 @@ fn run(command: Command) -> u8 {
     :update(folder) => update(project(folder))
     :explain(file) => explain(file)
     :grant(folder, request) => grant(project(folder), request)
+    :grants(folder) => list_grants(project(folder))
   }
 }
 

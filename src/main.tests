@@ -57,6 +57,7 @@ const judging_commands: List<Text> = [
   "check shop",
   "update shop",
   "grant --at cart.py:1 --reason Why shop",
+  "grants shop",
 ]
 
 fn with_baseline(scene: fn()) {
@@ -406,5 +407,73 @@ test "grants and updates that run at once lose none of each other's work" with s
   with_offenders(() => {
     write_file("cart.py", free_items())  // The update has `tax` to drop.
     check_concurrent(first, second)
+  })
+}
+
+test "grants lists each holder's grants, oldest first" with scenarios {
+  expected = """
+    cart.py:1: total is allowed 7
+      from 4 to 5: Free items
+      from 5 to 7: Gift cards
+    ship.py:1: postage is allowed 7
+      from 5 to 7: Free items
+    5 points granted to 2 functions.
+    """
+
+  with_offenders(() => {
+    expect run_command("grants") == printed("0 points granted to 0 functions.")
+  })
+
+  with_grants(() => { expect run_command("grants") == printed(expected) })
+}
+
+test "grants follow a function, aren't copied, and stay paid back" with scenarios {
+  updated = """
+    0 offenders among 3 functions.
+    Updated the baseline:
+      followed total in cart.py to amount in billing.py
+      lowered  amount in billing.py from 7 to 6
+      lowered  postage in ship.py from 7 to 3
+    """
+
+  listed = """
+    billing.py:1: amount is allowed 6
+      from 4 to 5: Free items
+      from 5 to 6: Gift cards
+    2 points granted to 1 function.
+    """
+
+  amount = gift_cards("member.card").replace("total", "amount")
+  with_grants(() => {
+    write_file("billing.py", amount)
+    write_file("cart.py", tax)
+    write_file("ship.py", postage.replace("if parcel.lost or parcel.late:\n                ", ""))
+    expect run_command("update") == printed(updated)
+
+    write_file("archive.py", amount)
+    write_file("ship.py", postage)
+    expect run_command("grants") == printed(listed)
+  })
+}
+
+fn edit_baseline(before: Str, after: Str) {
+  saved = read_file(top_baseline) else panic("there's a baseline")
+  expect saved.contains(before)
+  write_file(top_baseline, saved.replace(before, after))
+}
+
+test "points that are paid back by hand aren't listed, and a saved payment is final"
+    with scenarios {
+  left = "\n  from 4 to 5: Free items\n1 point granted to 1 function."
+  with_grants(() => {
+    edit_baseline(`"allowance":7`, `"allowance":5`)
+    saved = read_file(top_baseline)
+    expect run_command("grants") == printed("cart.py:1: total is allowed 5{left}")
+    expect read_file(top_baseline) == saved
+
+    _ = run_command(each("update", "grant --at cart.py:11 --reason Refunds"))
+    write_file("cart.py", gift_cards())
+    edit_baseline(`"allowance":5`, `"allowance":7`)
+    expect run_command("grants") == printed("cart.py:1: total is allowed 7{left}")
   })
 }

@@ -1,6 +1,7 @@
 // The words that the tool prints.
 import printf
 import ./baseline { Baseline, Entry }
+import ./grants { Grant }
 import ./ratchet { Function, Review, Verdict }
 import ./score
 import ./sources { InvalidFile }
@@ -112,6 +113,23 @@ pub fn granted(offenders: [Verdict]) -> Text {
   }
 
   text
+}
+
+fn grant_lines(held: [Grant]) -> Text {
+  held.map(grant => safe_line("  from {grant.start} to {grant.end}: {grant.reason}")).join("")
+}
+
+pub fn grant_holders(review: Review) -> Text {
+  holders = review.verdicts.filter(verdict => not verdict.grants.is_empty())
+  var text = "", points = i128(0)  // A baseline that's edited by hand can hold any Int.
+  for holder in holders {
+    text.add(safe_line(allowance_heading(holder.function, holder.allowance)))
+    text.add(grant_lines(holder.grants))
+    points += holder.grants.sum(grant => grant.end - grant.start)
+  }
+
+  noun = if points == 1 { "point" } else { "points" }
+  text + "{points.text().with_commas()} {noun} granted to {function_count(holders.size)}.\n"
 }
 
 pub fn not_an_offender(place: Str) -> Text {

@@ -78,3 +78,16 @@ test "every construct is called by its name" {
 
     """
 }
+
+test "any grants can be listed, and a reason can't drive the terminal" {
+  (function, most) = (function_with([]), Int.max_value())
+  entry = Entry.of(function.identity, most, [Grant { start: 0, end: most, reason: "a\u{1b}b" }])
+  baseline = Baseline {
+    policy: Policy { limit: 0, floor: 0, exclude: [] },
+    functions: [entry, entry],
+  }
+
+  holder = "a.py:1: f is allowed {most}\n  from 0 to {most}: a\u{fffd}b\n"
+  expect grant_holders(ratchet.review(baseline, [function, function]))
+    == "{holder}{holder}18,446,744,073,709,551,614 points granted to 2 functions.\n"
+}
