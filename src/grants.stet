@@ -46,3 +46,21 @@ pub fn left_at(grants: Grants, allowance: Points) -> Grants {
 
   left
 }
+
+pub spec fn are_all_granted(grants: [Grant], above: Int, up_to: Int) -> Bool {
+  every point: Int {
+    if above < point <= up_to { is_granted(grants, point) }
+  }
+}
+
+// Whether the grants cover every point of a rise.
+pub fn cover(grants: Grants, was: Points, now: Points) -> Bool {
+  claim result == are_all_granted(grants, was, now)
+
+  var reached = was
+  for grant in grants {
+    if grant.start <= reached { reached = max(reached, grant.end) }
+  }
+
+  reached >= now
+}
