@@ -1,4 +1,6 @@
-// ratchet init | check | update | grant | grants [FOLDER], or ratchet explain FILE
+// ratchet init | check | update | grant | grants [FOLDER]
+// ratchet audit OLD [FOLDER]
+// ratchet explain FILE
 //
 // The baseline is always at the top of the folder that it covers, so that it can't be compared with
 // some other folder, or with only a part of its own.
@@ -6,6 +8,7 @@ import cli
 import io
 import json
 import system
+import ./audit
 import ./baseline { Baseline, Pattern, Points, Policy }
 import ./granting
 import ./grants { Reason }
@@ -15,16 +18,18 @@ import ./sources
 
 const passed: u8 = 0
 const has_offenders: u8 = 1
+const has_unexplained_rises: u8 = 1
 const could_not_run: u8 = 2
 
 // Scores how hard each Python function is to follow, and stops the scores from rising.
 type Command =
-  | init(folder: cli.File?, Init)      // save today's scores as the first baseline
-  | check(folder: cli.File?)           // list the functions that score more than they're allowed
-  | update(folder: cli.File?)          // check, and then tighten the baseline
-  | explain(file: cli.File)            // account for the score of each function in one file
+  | init(folder: cli.File?, Init)  // save today's scores as the first baseline
+  | check(folder: cli.File?)  // list the functions that score more than they're allowed
+  | update(folder: cli.File?)  // check, and then tighten the baseline
+  | explain(file: cli.File)  // account for the score of each function in one file
   | grant(folder: cli.File?, Request)  // allow offenders today's scores, and record why
-  | grants(folder: cli.File?)          // list the functions that hold grants
+  | grants(folder: cli.File?)  // list the functions that hold grants
+  | audit(old: cli.File, folder: cli.File?)  // list what's allowed now that wasn't in OLD
 
 data Init {
   limit: Points = 10,      // the most that a new function may score
@@ -56,6 +61,12 @@ fn decode_baseline(path: Path, saved: [u8]) -> Baseline {
 }
 
 fn read_baseline(path: Path) -> Baseline {
+  claim if succeeds {
+    any io.read(from, _) returned saved {
+      from == path and decode_baseline(_, saved) returned result
+    }
+  }
+
   saved = io.read(path) catch io.Error { reason: :missing, .. } {
     fail BaselineProblem.missing(path)
   }
@@ -188,6 +199,25 @@ fn list_grants(folder: Path) -> u8 {
   passed
 }
 
+fn audit_against(old_path: Path, folder: Path) -> u8 {
+  claim never uses files except [files.read]
+  claim if succeeds {
+    any audit.compare(earlier, current, functions) returned audited {
+      read_baseline(old_path) returned earlier
+        and read_baseline(baseline_path(folder)) returned current
+        and sources.read_project(folder, current.policy.exclude) returned functions
+        and report.rises(audited) called
+        and (result == 0) == audited.passes()
+    }
+  }
+
+  earlier = read_baseline(old_path)
+  current = read_baseline(baseline_path(folder))
+  audited = audit.compare(earlier, current, sources.read_project(folder, current.policy.exclude))
+  io.write_stdout(report.rises(audited))
+  if audited.passes() { passed } else { has_unexplained_rises }
+}
+
 fn explain(file: cli.File) -> u8 {
   functions = sources.read_file(file.path(), file.text())
   io.write_stdout(functions.map(function => report.explanation(function)).join(""))
@@ -198,7 +228,21 @@ fn run(command: Command) -> u8 {
   claim if command is :check(folder) {
     init never called
       and update never called
+      and grant never called
       and if succeeds { check(project(folder)) returned result }
+  }
+
+  claim if command is :audit(earlier, folder) {
+    init never called
+      and update never called
+      and grant never called
+      and if succeeds {
+        audit_against(earlier.path(), project(folder)) returned result
+      }
+  }
+
+  claim if command is :grants(_) {
+    init never called and update never called and grant never called
   }
 
   match command {
@@ -208,6 +252,7 @@ fn run(command: Command) -> u8 {
     :explain(file) => explain(file)
     :grant(folder, request) => grant(project(folder), request)
     :grants(folder) => list_grants(project(folder))
+    :audit(earlier, folder) => audit_against(earlier.path(), project(folder))
   }
 }
 

@@ -58,6 +58,7 @@ const judging_commands: List<Text> = [
   "update shop",
   "grant --at cart.py:1 --reason Why shop",
   "grants shop",
+  "audit {baseline_file} shop",
 ]
 
 fn with_baseline(scene: fn()) {
@@ -475,5 +476,73 @@ test "points that are paid back by hand aren't listed, and a saved payment is fi
     write_file("cart.py", gift_cards())
     edit_baseline(`"allowance":5`, `"allowance":7`)
     expect run_command("grants") == printed("cart.py:1: total is allowed 7{left}")
+  })
+}
+
+test "audit passes rises that grants explain, even if there are offenders" with scenarios {
+  expected = """
+    cart.py:1: total is allowed 7, up from 4
+      from 4 to 5: Free items
+      from 5 to 7: Gift cards
+    ship.py:1: postage is allowed 7, up from 5
+      from 5 to 7: Free items
+    2 rises, 0 unexplained.
+    """
+
+  with_grants(() => {
+    expect run_command("audit main.json") == printed(expected)
+    expect run_command("audit {top_baseline}") == printed("0 rises, 0 unexplained.")
+  })
+}
+
+test "audit shows a rise by hand with the grants that end above the old allowance" with scenarios {
+  expected = """
+    cart.py:1: total is allowed 8, up from 5, unexplained
+      from 5 to 7: Gift cards
+    1 rise, 1 unexplained.
+    """
+
+  with_grants(() => {
+    saved = read_file(top_baseline) else panic("there's a baseline")
+    write_file("main.json", saved.replace(`"total","allowance":7`, `"total","allowance":5`))
+    edit_baseline(`"total","allowance":7`, `"total","allowance":8`)
+    files = (read_file("main.json"), read_file(top_baseline))
+    expect run_command("audit main.json") == printed(expected, 1)
+    expect (read_file("main.json"), read_file(top_baseline)) == files
+  })
+}
+
+test "audit catches a baseline that was made afresh, with a looser policy" with scenarios {
+  expected = """
+    limit raised from 5 to 6
+    floor raised from 0 to 1
+    now excluded: legacy/
+    billing.py:1: amount is allowed 5, up from 4, unexplained
+    4 rises, 4 unexplained.
+    """
+
+  with_offenders(() => {
+    write_file("app/billing.py", "{free_items().replace("total", "amount")}\n{tax}")
+    write_file("app/legacy/old.py", postage)
+    expect run_command("init app --limit 6 --floor 1 --exclude legacy/").exit_code == 0
+    expect run_command("audit main.json app") == printed(expected, 1)
+  })
+}
+
+test "audit refuses an old baseline that's missing or damaged" with scenarios {
+  with_offenders(() => {
+    expect run_command("audit old.json")
+      == refused("old.json is missing, and `ratchet init` makes the first one")
+    write_file("old.json", each("", "<<<<<<< HEAD"))
+    outcome = run_command("audit old.json")
+    expect outcome.exit_code == 2 and outcome.stderr.starts_with("ratchet: old.json is damaged")
+  })
+}
+
+test "audit refuses a missing baseline, though the old one is there" with scenarios {
+  with_offenders(() => {
+    write_file("app/cart.py", total)
+    expect run_command("audit main.json app")
+      == refused("app/{top_baseline} is missing, and `ratchet init` makes the first one")
   })
 }

@@ -1,5 +1,6 @@
 // The words that the tool prints.
 import printf
+import ./audit { Audit, Loosening }
 import ./baseline { Baseline, Entry }
 import ./grants { Grant }
 import ./ratchet { Function, Review, Verdict }
@@ -130,6 +131,26 @@ pub fn grant_holders(review: Review) -> Text {
 
   noun = if points == 1 { "point" } else { "points" }
   text + "{points.text().with_commas()} {noun} granted to {function_count(holders.size)}.\n"
+}
+
+fn policy_change(loosening: Loosening) -> Text {
+  match loosening {
+    :limit(was, now) => "limit raised from {was} to {now}"
+    :floor(was, now) => "floor raised from {was} to {now}"
+    :exclusion(pattern) => "now excluded: {pattern}"
+  }
+}
+
+pub fn rises(audited: Audit) -> Text {
+  var text = audited.loosenings.map(loosening => safe_line(policy_change(loosening))).join("")
+  for rise in audited.rises {
+    warning = if rise.is_explained { "" } else { ", unexplained" }
+    text.add(safe_line("{allowance_heading(rise.function, rise.now)}, up from {rise.was}{warning}"))
+    text.add(grant_lines(rise.grants))
+  }
+
+  count = audited.loosenings.size + audited.rises.size
+  text + "{count.with_noun("rise", "rises")}, {audited.unexplained().with_commas()} unexplained.\n"
 }
 
 pub fn not_an_offender(place: Str) -> Text {

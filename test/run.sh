@@ -51,3 +51,24 @@ printf 'def f(a):\n    return 1\n' > "$awkward"
 cd project
 expect_exit 0 "$PROGRAM" update
 expect_text out 'from 1 to 0'
+
+# An exception, made and audited from a folder that holds neither the project nor the old baseline.
+cd ..
+top=$PWD
+mkdir elsewhere
+cp project/complexity-baseline.json main.json
+printf 'def f(a):\n    return a or b\n' > "$awkward"
+cd elsewhere
+expect_exit 1 "$PROGRAM" check "$top/project"
+place=$(sed -n 's/: f scores.*//p' out)
+expect_exit 0 "$PROGRAM" grant --at "$place" --reason 'A default' "$top/project"
+expect_text out 'f is allowed 1, up from 0'
+
+expect_exit 0 "$PROGRAM" grants ../project
+expect_text out '1 point granted to 1 function.'
+
+expect_exit 0 "$PROGRAM" audit ../main.json "$top/project"
+expect_text out 'from 0 to 1: A default'
+
+cat ../main.json | expect_exit 0 "$PROGRAM" audit /dev/stdin ../project
+expect_text out '1 rise, 0 unexplained.'
