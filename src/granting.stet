@@ -13,6 +13,13 @@ pub data Granted { offenders: List<Verdict>, next: Baseline }
 pub fn grant(baseline: Baseline, functions: [Function], places: [Text], reason: Reason) -> Granted {
   claim if succeeds { result.next.policy == baseline.policy }
 
+  // It's refused just if one of the places isn't an offender's.
+  claim if ratchet.review(baseline, functions) returns before {
+    succeeds == every place in places {
+      any was in before.verdicts { was.offends() and spellings(was.function).has(place) }
+    }
+  }
+
   // **Only those that were named.** Each of them is now allowed exactly its score, and has one more
   // grant. Every other function has the allowance and the grants that it had.
   claim if succeeds and ratchet.review(baseline, functions) returns before {
@@ -30,12 +37,11 @@ pub fn grant(baseline: Baseline, functions: [Function], places: [Text], reason: 
   }
 
   verdicts = ratchet.review(baseline, functions).verdicts
-  named = Set.of(places)
-  offenders = verdicts.filter(verdict => is_chosen(verdict, named))
-  found = Set.of(offenders.flat_map(verdict => spellings(verdict.function)))
-  wrong = named.difference(found).keys()
+  wrong = wrong_places(verdicts, places)
   if not wrong.is_empty() { fail NotOffenders { places: wrong } }
 
+  named = Set.of(places)
+  offenders = verdicts.filter(verdict => is_chosen(verdict, named))
   wanted = verdicts.map(verdict => if is_chosen(verdict, named) {
     raised(verdict, reason)
   } else {
@@ -59,7 +65,32 @@ fn spellings(function: Function) -> List<Text> {
   [function.place(), printf.replace_control_chars(function.place())]
 }
 
+// Those that aren't an offender's, each once.
+fn wrong_places(verdicts: [Verdict], places: [Text]) -> List<Text> {
+  claim result.is_empty() == every place in places {
+    any was in verdicts { was.offends() and spellings(was.function).has(place) }
+  }
+
+  var known = Set<Text>()
+  for done, verdict in verdicts {
+    invariant every place: Text {
+      known.has(place) == any k in 0..done {
+        verdicts[k].offends() and spellings(verdicts[k].function).has(place)
+      }
+    }
+
+    if verdict.offends() { known.extend(spellings(verdict.function)) }
+  }
+
+  Set.of(places.filter(place => not known.has(place))).keys()
+}
+
 fn is_chosen(verdict: Verdict, named: Set<Text>) -> Bool {
+  claim result
+    == (verdict.function.score() > verdict.allowance
+      and (named.has(verdict.function.place())
+        or named.has(printf.replace_control_chars(verdict.function.place()))))
+
   verdict.offends() and spellings(verdict.function).any(place => named.has(place))
 }
 

@@ -38,6 +38,8 @@ pub fn left_at(grants: Grants, allowance: Points) -> Grants {
       and grant.reason == grants[i].reason
   }
 
+  claim if every grant in grants { grant.end <= allowance } { result == grants }
+
   var left = List<Grant>()
   for grant in grants {
     if grant.start >= allowance { break }
@@ -58,9 +60,14 @@ pub fn cover(grants: Grants, was: Points, now: Points) -> Bool {
   claim result == are_all_granted(grants, was, now)
 
   var reached = was
-  for grant in grants {
+  for done, grant in grants {
+    invariant every k in 0..done { grants[k].end <= reached or grants[k].start > reached }
+
     if grant.start <= reached { reached = max(reached, grant.end) }
   }
+
+  // If they fall short, the next point is one that they miss.
+  prove not is_granted(grants, reached + 1)
 
   reached >= now
 }

@@ -22,6 +22,8 @@ pub fn first_baseline(policy: Policy, functions: [Function]) -> Baseline {
       and entry.allowance == max(score.total(functions[i].marks), policy.floor)
   }
 
+  claim every entry in result.functions { entry.grants.is_empty() }
+
   entries =
     functions.map(function => Entry.of(function.identity, max(function.score(), policy.floor)))
   Baseline { policy, functions: entries }
@@ -123,6 +125,18 @@ pub fn review(baseline: Baseline, functions: [Function]) -> Review {
   // **Paid back for good.** The next baseline has only what's left of those at the new allowance.
   claim every i, entry in result.tightened.functions {
     entry.grants == grants.left_at(result.verdicts[i].grants, entry.allowance)
+  }
+
+  // The same, a point at a time: an update saves no granted point that wasn't both granted and
+  // allowed before it, or that isn't allowed after it.
+  claim every i, entry in result.tightened.functions {
+    every point: Int {
+      if grants.is_granted(entry.grants, point) {
+        result.verdicts[i].ancestor is some(at)
+          and grants.is_granted(baseline.functions[at].grants, point)
+          and point <= min(baseline.functions[at].allowance, entry.allowance)
+      }
+    }
   }
 
   pairs = pairing.pair(
