@@ -1,6 +1,6 @@
 // Finds all that a baseline allows and an earlier one didn't, and whether grants explain it.
 import ./baseline { Baseline, Pattern, Points, Policy }
-import ./grants { Grant, is_granted }
+import ./grants { Grant, Grants, is_granted }
 import ./ratchet { Function, Verdict }
 
 // A change of policy, which no grant can explain.
@@ -67,13 +67,9 @@ spec fn describes(rise: Rise, was: Verdict, now: Verdict) -> Bool {
 }
 
 fn Rise.of(was: Points, now: Verdict) -> Rise {
-  Rise {
-    function: now.function,
-    was,
-    now: now.allowance,
-    grants: now.grants.filter(grant => grant.end > was),
-    is_explained: grants.cover(now.grants, was, now.allowance),
-  }
+  listed: Grants = now.grants.filter(grant => grant.end > was)
+  is_explained = grants.cover(listed, was, now.allowance)
+  Rise { function: now.function, was, now: now.allowance, grants: listed, is_explained }
 }
 
 fn loosenings(was: Policy, now: Policy) -> List<Loosening> {

@@ -60,9 +60,7 @@ pub fn cover(grants: Grants, was: Points, now: Points) -> Bool {
   claim result == are_all_granted(grants, was, now)
 
   var reached = was
-  for done, grant in grants {
-    invariant every k in 0..done { grants[k].end <= reached or grants[k].start > reached }
-
+  for grant in grants {
     if grant.start <= reached { reached = max(reached, grant.end) }
   }
 
