@@ -164,8 +164,11 @@ fn grant(folder: Path, request: Request) -> u8 {
   claim before io.update(path) { path == baseline_path(folder) and io.update never called }
   claim if succeeds { io.update returned _ }
 
-  // Grants take turns with each other and with updates, so that none undoes another.
+  // If the folder is missing too, `io.update` would fail in other words than a check does.
   path = baseline_path(folder)
+  if not io.exists(path) { fail BaselineProblem.missing(path) }
+
+  // Grants take turns with each other and with updates, so that none undoes another.
   var message = ""
   io.update(path, saved => {
     // What replaces a baseline is that same baseline, with the grants that were asked for.

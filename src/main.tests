@@ -546,3 +546,10 @@ test "audit refuses a missing baseline, though the old one is there" with scenar
       == refused("app/{top_baseline} is missing, and `ratchet init` makes the first one")
   })
 }
+
+test "grant, grants and audit fail as check does if the folder is missing" with scenarios {
+  command = each("grant --at cart.py:1 --reason Why", "grants", "audit main.json")
+  with_offenders(() => {
+    expect run_command("{command} nowhere") == run_command("check nowhere")
+  })
+}
