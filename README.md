@@ -7,7 +7,11 @@ Scores how hard each Python function is to follow, and stops the scores from ris
     ratchet update [FOLDER]   # does the same, and lowers allowances to today's scores
     ratchet explain FILE      # accounts for the score of each function in one file
 
-FOLDER is the current folder by default. The exit code is 0 if all is well, 1 if there are offenders, and 2 if the job couldn't be done, as when a file doesn't parse.
+    ratchet grant --at FILE:LINE --reason TEXT [FOLDER]   # allows an offender today's score, and records why
+    ratchet grants [FOLDER]                               # lists the functions that hold grants
+    ratchet audit OLD [FOLDER]                            # lists all that's allowed now and wasn't in the baseline OLD
+
+FOLDER is the current folder by default. The exit code is 0 if all is well, 1 if `check` or `update` finds offenders or `audit` finds an unexplained rise, and 2 if the job couldn't be done, as when a file doesn't parse.
 
 Build it with `stet build -o out/ratchet`, and keep out/ratchet.foreign beside it. That holds the Python (3.11 or later) that it was built with, which decides what syntax it can read. Your code is parsed in a sandbox, and never run.
 
@@ -34,8 +38,45 @@ billing.py:1: amount scores 5, over its allowance of 4, inherited from total in 
 1 offender among 1 function.
 ```
 
+## Exceptions
+If that branch is really needed, put it on the record:
+
+```text
+$ ratchet grant --at billing.py:1 --reason "Free items"
+billing.py:1: amount is allowed 5, up from 4
+$ ratchet grants
+billing.py:1: amount is allowed 5
+  from 4 to 5: Free items
+1 point granted to 1 function.
+```
+
+`--at` takes an offender's place as `check` prints it, and can be repeated. If any place isn't an offender's, or the reason is blank or has a line break, nothing changes. Write a reason that starts with a dash as `--reason=TEXT`. `grant` tightens and drops nothing, and exits with 0 even if other offenders remain.
+
+A grant starts at the allowance before it, or at the limit for a new function, and a function can collect several. They go wherever its allowance goes, and are dropped with it. When the allowance falls, by `update` or by hand, the points above it are paid back: a grant that ended above it now ends at it, and one that started at or above it is gone.
+
+A baseline without grants is saved as it always was. Versions from before `grant` refuse one that has any, so upgrade everywhere first.
+
+## Auditing
+Run `audit` beside `check`, to catch an allowance that was raised by hand, or a baseline that was deleted and made again:
+
+```text
+$ git show main:complexity-baseline.json > main.json
+$ ratchet audit main.json
+limit raised from 10 to 12
+floor raised from 0 to 3
+now excluded: legacy/
+cart.py:1: total is allowed 5, up from 4
+  from 4 to 5: Free items
+cart.py:9: tax is allowed 3, up from 1, unexplained
+5 rises, 4 unexplained.
+```
+
+It reads the code that `check` reads, and pairs it with each of the two baselines. A rise is a function that's allowed more now than OLD allows it, where a new function has that baseline's limit. It's explained if the function's grants cover every point of it, and it's listed with those that end above OLD's allowance. A higher limit, a higher floor and a new exclusion are always unexplained. Offenders don't affect an audit.
+
+A function that was renamed and rewritten in steps may count as new against OLD, though `update` followed each step. It then has OLD's limit, and an allowance above that can show as an unexplained rise. The way out is to put OLD back as the baseline, and grant what `check` then reports. That includes any other grants made since OLD, so list those first.
+
 ## Policy
-`init` takes these options, and saves them in the baseline. To change one later, or to grant a function more, edit that file, where a reviewer will see it.
+`init` takes these options, and saves them in the baseline. To change one later, edit that file. `audit` reports any change that loosens it.
 
 | Option | Default | Meaning |
 |-|-|-|
@@ -99,14 +140,29 @@ Proved of the baseline:
 - If a file defines a name once, both before and after an update, that name's allowance doesn't rise. A property's getter and setter share a name, so this leaves them out.
 - A second update of the same code changes nothing, and finds the same offenders.
 
+Proved of grants:
+- A function holds only the grants of the one entry that its allowance comes from, so no two functions hold the same grant. The first baseline has none.
+- An allowance that falls takes away just the granted points above it. The grants that are left keep their order, starts and reasons.
+- `update` saves no granted point that wasn't both granted and allowed before it, or that isn't allowed after it.
+- Given a baseline and the code, a grant is refused just if one of its places isn't an offender's. It keeps the policy, and `grant` saves only what it worked out from the baseline that it replaces.
+- `grants` and `audit` change no file.
+
+Proved of audits:
+- An audit finds each function that's allowed more than OLD allows it, with those of its grants that end above that, and finds no other. It calls a rise explained just if those grants cover every point.
+- `audit` gives its 0 just if every rise is explained, neither the limit nor the floor is higher, and OLD has every exclusion.
+- If a check and an audit both pass, every point that a function scores above what OLD allows it is covered by a grant that the audit lists for that function.
+
 Only tested:
 - The Python that reads the code, and that scores follow the tables above. So is the part of "comments never count" which says that they change nothing but line numbers. These are tried on drawn mixtures of all the constructs.
 - That moving or renaming a function leaves its fingerprint as it was, that twins have the same score, that fingerprints stay as they were saved, and how well they estimate likeness. "The same structure" means the same 64-bit hash of it.
 - Who wins a tie in pairing, which is compared with a slow model, and that pairing always finishes.
-- Printing, including that the printed points add up to the printed score.
-- Finding the files, reading the options, and the exit codes of runs that don't fail, apart from `check`'s 0.
-- That a saved baseline reads back the same, even after a crash, a disk fault or two runs at once.
+- That a grant drops no entry, and that its own check (below) never stops it. These are tried on drawn projects that are full of twins and ties.
+- Printing, including that the printed points add up to the printed score, and the order in which rises and grants are listed.
+- Finding the files, reading the options, and the exit codes of runs that don't fail, apart from the 0 of `check` and `audit`.
+- That a saved baseline reads back the same, even after a crash, a disk fault or two runs at once, and that grants and updates that run at once lose none of each other's work.
 
-Checked at run time: a baseline that's read has no negative allowance, limit or floor, and no invalid pattern.
+Checked at run time:
+- A baseline that's read has no negative allowance, limit or floor, no invalid pattern or reason, and no grants that are empty, overlap or are out of order.
+- Before every grant is saved, the code is paired with the new baseline. Each function that was named has to be allowed exactly its score and hold one more grant, and every other has to have the allowance and the grants that it had.
 
 A run over 3.6 million lines, with 176,000 functions, took about a minute and 340 MB.
