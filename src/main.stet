@@ -15,6 +15,7 @@ import ./grants { Reason }
 import ./ratchet { Review }
 import ./report
 import ./sources
+import ./updating
 
 const passed: u8 = 0
 const has_offenders: u8 = 1
@@ -25,7 +26,7 @@ const could_not_run: u8 = 2
 type Command =
   | init(folder: cli.File?, Init)  // save today's scores as the first baseline
   | check(folder: cli.File?)  // list the functions that score more than they're allowed
-  | update(folder: cli.File?)  // check, and then tighten the baseline
+  | update(folder: cli.File?, Update)  // check, and then tighten the baseline
   | explain(file: cli.File)  // account for the score of each function in one file
   | grant(folder: cli.File?, Request)  // allow offenders today's scores, and record why
   | grants(folder: cli.File?)  // list the functions that hold grants
@@ -37,6 +38,10 @@ data Init {
   exclude: List<Pattern>,  // skip what matches, as in a .gitignore
 } where floor <= limit, "--floor is above --limit"
 
+data Update {
+  only: List<Text>,  // save just the changes to this file, named as check prints it
+}
+
 data Request {
   at: Places,      // an offender's place, as check prints it
   reason: Reason,  // why the exception is made, on one line
@@ -46,6 +51,7 @@ type Places = List<Text> where not it.is_empty(), "is needed"
 
 Command is cli.Cli
 Init is cli.Cli { exclude as "--exclude PATTERN" }
+Update is cli.Cli { only as "--only FILE" }
 Request is cli.Cli { at as "--at FILE:LINE", reason as "--reason TEXT" }
 
 type BaselineProblem = missing(Path) | exists(Path) | damaged(Path, json.Error)
@@ -128,7 +134,7 @@ fn check(folder: Path) -> u8 {
   if review.passes() { passed } else { has_offenders }
 }
 
-fn update(folder: Path) -> u8 {
+fn update(folder: Path, only: [Text]) -> u8 {
   claim never uses files except [files.read, io.update]
   claim before io.update(path) { path == baseline_path(folder) and io.update never called }
   claim if succeeds { io.update returned _ }
@@ -138,21 +144,41 @@ fn update(folder: Path) -> u8 {
   path = baseline_path(folder)
   var message = "", passes = false
   io.update(path, saved => {
-    // What replaces a baseline is that same baseline, tightened.
+    // What replaces a baseline is that same baseline, tightened in whole or for the named files.
     claim if succeeds {
       any review_project(read, current) returned review {
         read == folder
           and saved is some(bytes)
           and decode_baseline(_, bytes) returned current
-          and result == review.tightened.encode().bytes
+          and if only.is_empty() {
+            result == review.tightened.encode().bytes
+          } else {
+            any updating.only(files, from, judged) returned updated {
+              updating.named_files(only, _, current) returned files
+                and from == current
+                and judged == review
+                and result == updated.next.encode().bytes
+            }
+          }
       }
     }
 
     current = decode_baseline(path, saved else fail BaselineProblem.missing(path))
+    named = if only.is_empty() {
+      none
+    } else {
+      some(updating.named_files(only, sources.file_names(folder, current.policy.exclude), current))
+    }
+
     review = review_project(folder, current)
-    message = report.offenders(current, review) + report.changes(current, review)
+    updated = match named {
+      some(files) => updating.only(files, current, review)
+      none => updating.whole(current, review)
+    }
+
+    message = report.offenders(current, review) + report.changes(current, review, updated.selection)
     passes = review.passes()
-    review.tightened.encode().into_bytes()
+    updated.next.encode().into_bytes()
   })
 
   io.write_stdout(message)
@@ -251,7 +277,7 @@ fn run(command: Command) -> u8 {
   match command {
     :init(folder, options) => init(project(folder), options)
     :check(folder) => check(project(folder))
-    :update(folder) => update(project(folder))
+    :update(folder, options) => update(project(folder), options.only)
     :explain(file) => explain(file)
     :grant(folder, request) => grant(project(folder), request)
     :grants(folder) => list_grants(project(folder))
@@ -287,6 +313,8 @@ fn main() -> u8 {
         report_errors(invalid.files.map(file => report.invalid_file(file)))
       granting.NotOffenders(wrong) =>
         report_errors(wrong.places.map(place => report.not_an_offender(place)))
+      updating.UnknownFiles(unknown) =>
+        report_errors(unknown.names.map(name => report.unknown_file(name)))
       io.Error(reason) => report_errors(["{reason}"])
     }
   }

@@ -56,6 +56,7 @@ const baseline_file = "shop/complexity-baseline.json"
 const judging_commands: List<Text> = [
   "check shop",
   "update shop",
+  "update --only cart.py shop",
   "grant --at cart.py:1 --reason Why shop",
   "grants shop",
   "audit {baseline_file} shop",
@@ -448,7 +449,7 @@ test "grants follow a function, aren't copied, and stay paid back" with scenario
   with_grants(() => {
     write_file("billing.py", amount)
     write_file("cart.py", tax)
-    write_file("ship.py", postage.replace("if parcel.lost or parcel.late:\n                ", ""))
+    write_file("ship.py", simple_postage())
     expect run_command("update") == printed(updated)
 
     write_file("archive.py", amount)
@@ -551,5 +552,159 @@ test "grant, grants and audit fail as check does if the folder is missing" with 
   command = each("grant --at cart.py:1 --reason Why", "grants", "audit main.json")
   with_offenders(() => {
     expect run_command("{command} nowhere") == run_command("check nowhere")
+  })
+}
+
+// `total` is granted 4 to 5, and `postage` 5 to 7. It also has `tax`, and two files that are gone.
+const team_baseline: [u8] = embed "../test/team_baseline.json"
+
+fn simple_postage() -> Text {
+  postage.replace("if parcel.lost or parcel.late:\n                ", "")
+}
+
+// Several people have changed the code since the last update.
+fn with_team_changes(scene: fn()) {
+  scenarios.run(main, autostart: false, files: [("__init__.py", "")], () => {
+    write_file(top_baseline, team_baseline)
+    write_file("cart.py", "{total}\n{tax.replace("tax", "vat")}")
+    write_file("draft.py", "def guess(a, b):\n    yield a if a > b else -b\n")
+    write_file(
+      "labels.py",
+      "def label(names):\n    return [name.title() for name in names if name]\n",
+    )
+    write_file("ship.py", simple_postage())
+    scene()
+  })
+}
+
+fn saved_changes(lines: [Text]) -> CommandResult {
+  printed("0 offenders among 5 functions.\nUpdated the baseline:\n  {lines.join("\n  ")}")
+}
+
+test "update --only saves the named files' changes, and leaves the rest for later" with scenarios {
+  with_team_changes(() => {
+    expect run_command("update --only cart.py") == saved_changes([
+      "lowered  total in cart.py from 5 to 4",
+      "followed tax in cart.py to vat in cart.py",
+    ])
+
+    expect run_command("grants") == printed(
+      "ship.py:1: postage is allowed 7\n  from 5 to 7: Lost parcels\n2 points granted to 1 function."
+    )
+
+    expect run_command("update --only fax.py --only labels.py --only fax.py") == saved_changes([
+      "added    label in labels.py, with an allowance of 2",
+      "dropped  send in fax.py",
+    ])
+
+    saved = read_file(top_baseline)
+    expect run_command("update --only cart.py --only __init__.py")
+      == printed("0 offenders among 5 functions.\nNo allowance changed.")
+    expect read_file(top_baseline) == saved
+
+    expect run_command("update") == saved_changes([
+      "added    guess in draft.py, with an allowance of 1",
+      "lowered  postage in ship.py from 7 to 3",
+      "dropped  wire in telex.py",
+    ])
+  })
+}
+
+test "update --only names each unknown file once, and changes nothing" with scenarios {
+  name = each("./cart.py", "lib", ".hidden.py", "legacy.py", top_baseline)
+  unknown = "isn't a file that `ratchet check` reads, or that the baseline has entries for"
+  with_team_changes(() => {
+    for file in ["lib/a.py", ".hidden.py", "legacy.py"] { write_file(file, tax) }
+    edit_baseline(`"exclude":[]`, `"exclude":["legacy.py"]`)
+    saved = read_file(top_baseline)
+    expect run_command("update --only cart.py --only kart.py") == refused("kart.py {unknown}")
+    expect run_command("update --only kart.py --only {name} --only kart.py")
+      == refused("kart.py {unknown}\nratchet: {name} {unknown}")
+    expect read_file(top_baseline) == saved
+  })
+}
+
+test "update --only drops the entries of a file that's now excluded" with scenarios {
+  with_team_changes(() => {
+    edit_baseline(`"exclude":[]`, `"exclude":["ship.py"]`)
+    expect run_command("update --only ship.py") == printed(
+      "0 offenders among 4 functions.\nUpdated the baseline:\n  dropped  postage in ship.py"
+    )
+  })
+}
+
+test "update --only reports the whole project's offenders" with scenarios {
+  expected = """
+    cart.py:1: total scores 5, over its allowance of 4
+      line 3      +1  for (1)
+      line 4      +4  if at depth 1 (2), 'or' (1), 'and' mixed into 'or' (1)
+
+    1 offender among 2 functions.
+    Updated the baseline:
+      lowered  postage in post/ship.py from 7 to 4
+    """
+
+  with_tool(() => {
+    write_file("app/cart.py", total)
+    write_file("app/post/ship.py", postage)
+    expect run_command("init app --floor 4").exit_code == 0
+
+    write_file("app/cart.py", free_items())
+    write_file("app/post/ship.py", simple_postage())
+    expect run_command("update --only post/ship.py app") == printed(expected, 1)
+  })
+}
+
+test "update --only follows a move from either end, and leaves no grant for a copy" with scenarios {
+  with_team_changes(() => {
+    write_file("ship.py", "")
+    write_file("post.py", postage)
+    expect run_command("update --only {each("ship.py", "post.py")}")
+      == saved_changes(["followed postage in ship.py to postage in post.py"])
+
+    write_file("ship.py", postage)
+    checked = run_command("check").stdout
+    expect checked.starts_with(
+      "ship.py:1: postage scores 7, over its allowance of 5 as a new function\n"
+    )
+    expect checked.ends_with("\n1 offender among 6 functions.\n")
+  })
+}
+
+test "naming every file saves and prints what a plain update does" with scenarios {
+  files = ["telex", "ship", "labels", "fax", "draft", "cart", "__init__"]
+  with_team_changes(() => {
+    plain = (run_command("update"), read_file(top_baseline))
+    write_file(top_baseline, team_baseline)
+    options = files.map(file => "--only {file}.py").join(" ")
+    expect (run_command("update {options}"), read_file(top_baseline)) == plain
+  })
+}
+
+test "no other command takes --only" with scenarios {
+  command = each(
+    "init",
+    "check",
+    "explain cart.py",
+    "grant --at cart.py:1 --reason Why",
+    "grants",
+    "audit main.json",
+  )
+
+  with_tool(() => {
+    outcome = run_command("{command} --only cart.py")
+    expect outcome.exit_code == 2 and outcome.stdout == "" and outcome.stderr.contains("--only")
+  })
+}
+
+test "whatever fails, update --only leaves the old baseline or the new one" with scenarios {
+  with_offenders(() => check_all_or_nothing("update --only ship.py"))
+}
+
+test "updates of different files at once lose none of each other's work" with scenarios {
+  other = each("update --only ship.py", "update", "grant --at cart.py:9 --reason Refunds")
+  with_team_changes(() => {
+    write_file("cart.py", "{total}\n{refunds()}")
+    check_concurrent("update --only cart.py", other)
   })
 }

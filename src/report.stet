@@ -7,6 +7,7 @@ import ./ratchet { Function, Review, Verdict }
 import ./score
 import ./sources { InvalidFile }
 import ./syntax { Construct, Mark }
+import ./updating { Selection }
 
 table label(construct: Construct) -> Str {
   :if_statement           => "if"
@@ -77,9 +78,10 @@ pub fn offenders(baseline: Baseline, review: Review) -> Text {
 }
 
 // Lists what an update does to the baseline.
-pub fn changes(baseline: Baseline, review: Review) -> Text {
+pub fn changes(baseline: Baseline, review: Review, selection: Selection) -> Text {
   var lines = List<Text>()
   for i, now in review.tightened.functions {
+    if not selection.is_saved[i] { continue }
     ancestor = review.verdicts[i].ancestor else {
       lines.push("added    {title(now)}, with an allowance of {now.allowance}")
       continue
@@ -94,11 +96,15 @@ pub fn changes(baseline: Baseline, review: Review) -> Text {
 
   inherited = Set.of(review.verdicts.filter_map(verdict => verdict.ancestor))
   for at, was in baseline.functions {
-    if not inherited.has(at) { lines.push("dropped  {title(was)}") }
+    if not inherited.has(at) and not selection.is_kept[at] { lines.push("dropped  {title(was)}") }
   }
 
   if lines.is_empty() { return "No allowance changed.\n" }
   "Updated the baseline:\n" + lines.map(line => safe_line("  {line}")).join("")
+}
+
+pub fn unknown_file(name: Str) -> Text {
+  "{name} isn't a file that `ratchet check` reads, or that the baseline has entries for"
 }
 
 fn allowance_heading(function: Function, allowance: Int) -> Text {

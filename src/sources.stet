@@ -69,6 +69,11 @@ pub fn read_project(folder: Path, exclude: [Pattern]) -> List<Function> {
   functions
 }
 
+// The names of the files that `read_project` reads, including those without functions.
+pub fn file_names(folder: Path, exclude: [Pattern]) -> List<Text> {
+  python_files(folder, exclude).map(file => file.name)
+}
+
 fn python_files(folder: Path, exclude: [Pattern]) -> List<io.WalkEntry> {
   patterns = exclude.map(text => glob.GitPattern.parse(text) else panic("a Pattern always parses"))
   entries = io.walk(folder, below => {
