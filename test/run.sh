@@ -72,3 +72,12 @@ expect_text out 'from 0 to 1: A default'
 
 cat ../main.json | expect_exit 0 "$PROGRAM" audit /dev/stdin ../project
 expect_text out '1 rise, 0 unexplained.'
+
+# An update of one file, named as it's printed, leaves another's new function out.
+printf 'def f(a):\n    return 1\n' > "../$awkward"
+printf 'def g(a):\n    del a\n' > ../project/other.py
+expect_exit 0 "$PROGRAM" update --only "${place%:1}" "$top/project"
+expect_text out 'from 1 to 0'
+
+expect_exit 0 "$PROGRAM" update ../project --only other.py
+expect_text out 'added    g in other.py'
