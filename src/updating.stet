@@ -3,12 +3,18 @@ import printf
 import ./baseline { Baseline, Entry }
 import ./grants
 import ./pairing { Identity }
-import ./ratchet { Review }
+import ./ratchet { Review, Verdict }
 
 pub data UnknownFiles { names: List<Text> }
 
 // The files that these names stand for, among those that are read or have entries.
 pub fn named_files(names: [Text], sources: [Text], baseline: Baseline) -> Set<Text> {
+  claim if succeeds {
+    every file in result {
+      names.has(file) or names.has(printf.replace_control_chars(file))
+    }
+  }
+
   known = Set.of(sources + baseline.functions.map(entry => entry.file)).keys()
   valid = Set.of(known.flat_map(file => spellings(file)))
   wrong = names.filter(name => not valid.has(name))
@@ -39,6 +45,48 @@ pub fn whole(baseline: Baseline, review: Review) -> Updated {
 }
 
 pub fn only(files: Set<Text>, baseline: Baseline, review: Review) -> Updated {
+  require review.tightened.policy == baseline.policy
+  require review.tightened.functions.size == review.verdicts.size
+  claim result.next.policy == baseline.policy
+
+  // **Nobody else's work.** An entry is either an old one, or what a plain update would save for a
+  // function that's in a named file or came from one.
+  claim every entry in result.next.functions {
+    baseline.functions.has(entry) or any i, verdict in review.verdicts {
+      entry == review.tightened.functions[i] and is_related(files, baseline, verdict)
+    }
+  }
+
+  // Another file's entry stays, unless its function has moved to a named file.
+  claim every at, entry in baseline.functions {
+    files.has(entry.file) or result.next.functions.has(entry) or any verdict in review.verdicts {
+      verdict.ancestor == at and files.has(verdict.function.identity.file)
+    }
+  }
+
+  // Each function in a named file is saved as a plain update would save it.
+  claim every i, verdict in review.verdicts {
+    if files.has(verdict.function.identity.file) {
+      result.next.functions.has(review.tightened.functions[i])
+    }
+  }
+
+  // **Naming every file** is a plain update.
+  claim if names_every_file(files, baseline, review) { result == whole(baseline, review) }
+
+  // **Each keeps its own.** A function is now allowed what it was, or what a plain update would
+  // allow it, and holds what's left of its own grants.
+  claim if ratchet.review(
+    result.next,
+    review.verdicts.map(verdict => verdict.function),
+  ) returns after {
+    every i, was in review.verdicts {
+      now = after.verdicts[i]
+      (now.allowance == was.allowance or now.allowance == review.tightened.functions[i].allowance)
+        and now.grants == grants.left_at(was.grants, now.allowance)
+    }
+  }
+
   selection = select(files, baseline, review)
   next = Baseline { policy: baseline.policy, functions: merge(selection, baseline, review) }
 
@@ -59,15 +107,51 @@ pub fn only(files: Set<Text>, baseline: Baseline, review: Review) -> Updated {
   Updated { selection, next }
 }
 
+spec fn is_related(files: Set<Text>, baseline: Baseline, verdict: Verdict) -> Bool {
+  files.has(verdict.function.identity.file)
+    or (verdict.ancestor is some(at)
+      and baseline.functions.get(at) is some(was)
+      and files.has(was.file))
+}
+
+spec fn names_every_file(files: Set<Text>, baseline: Baseline, review: Review) -> Bool {
+  (every entry in baseline.functions { files.has(entry.file) })
+    and every verdict in review.verdicts { files.has(verdict.function.identity.file) }
+}
+
 // A move is saved whole if either of its files is named. To drop the old entry alone would lose the
 // allowance, and to add the new one alone would leave the old one for a second heir.
 //
 // Twins of one name in one file take their entries in order. So none is saved after a twin whose
 // entry stays out of date, which would take its allowance.
 fn select(files: Set<Text>, baseline: Baseline, review: Review) -> Selection {
+  claim result.is_saved.size == review.verdicts.size
+    and result.is_kept.size == baseline.functions.size
+  claim every i, verdict in review.verdicts {
+    if result.is_saved[i] {
+      is_related(files, baseline, verdict)
+    } else {
+      not files.has(verdict.function.identity.file)
+    }
+  }
+
+  // An entry is kept just if its file isn't named, unless its heir decides otherwise.
+  claim every at, entry in baseline.functions {
+    result.is_kept[at] != files.has(entry.file) or any i, verdict in review.verdicts {
+      verdict.ancestor == at and result.is_kept[at] != result.is_saved[i]
+    }
+  }
+
   var is_saved = List<Bool>(), out_of_date = Set<Identity>()
   var is_kept = baseline.functions.map(entry => not files.has(entry.file))
-  for verdict in review.verdicts {
+  for done, verdict in review.verdicts {
+    invariant is_saved.size == done and is_kept.size == baseline.functions.size
+    invariant every at, entry in baseline.functions {
+      is_kept[at] != files.has(entry.file) or any i in 0..done {
+        review.verdicts[i].ancestor == at and is_kept[at] != is_saved[i]
+      }
+    }
+
     now = verdict.function.identity
     var saves = files.has(now.file)
     if verdict.ancestor is some(at) {
@@ -87,8 +171,30 @@ fn select(files: Set<Text>, baseline: Baseline, review: Review) -> Selection {
 // A function that's still in its file has its ancestor's gap. Any other follows the function before
 // it in its file, or else goes where that file belongs. Twins of one name stay in their order.
 fn merge(selection: Selection, baseline: Baseline, review: Review) -> List<Entry> {
+  proved require selection.is_saved.size == review.verdicts.size == review.tightened.functions.size
+  proved require selection.is_kept.size == baseline.functions.size
+  claim every entry in result {
+    (any at, was in baseline.functions { selection.is_kept[at] and entry == was })
+      or any i, now in review.tightened.functions { selection.is_saved[i] and entry == now }
+  }
+
+  claim every at, was in baseline.functions {
+    if selection.is_kept[at] { result.has(was) }
+  }
+
+  claim every i, now in review.tightened.functions {
+    if selection.is_saved[i] { result.has(now) }
+  }
+
+  spec is_whole = not selection.is_kept.has(true) and not selection.is_saved.has(false)
+  claim if is_whole { result == review.tightened.functions }
+
   var kept = List<(Int, Entry)>(), old_gaps = List<Int>()
   for at, entry in baseline.functions {
+    invariant if is_whole { kept.is_empty() }
+    invariant old_gaps.size == at and every gap in old_gaps { 0 <= gap <= kept.size }
+    invariant holds_chosen(kept, baseline.functions, selection.is_kept, at)
+
     if selection.is_kept[at] { kept.push((kept.size, entry)) }
     old_gaps.push(kept.size)
   }
@@ -96,6 +202,14 @@ fn merge(selection: Selection, baseline: Baseline, review: Review) -> List<Entry
   var saved = List<(Int, Entry)>()
   var file_gaps = Map<Text, Int>(), twin_gaps = Map<Identity, Int>()
   for i, verdict in review.verdicts {
+    invariant every _, gap in file_gaps { 0 <= gap <= kept.size }
+    invariant every _, gap in twin_gaps { 0 <= gap <= kept.size }
+    invariant holds_chosen(saved, review.tightened.functions, selection.is_saved, i)
+    invariant if is_whole {
+      saved.size == i
+        and every k, one in saved { one.0 == 0 and one.1 == review.tightened.functions[k] }
+    }
+
     now = verdict.function.identity
     edit gap = file_gaps.get_or_insert_by(
       now.file,
@@ -111,4 +225,21 @@ fn merge(selection: Selection, baseline: Baseline, review: Review) -> List<Entry
   }
 
   (saved + kept).sorted_by(((gap, _)) => gap).map(((_, entry)) => entry)
+}
+
+// `placed` has the chosen ones of the first `count` entries, and no others.
+spec fn holds_chosen(
+  placed: [(Int, Entry)],
+  entries: [Entry],
+  is_chosen: [Bool],
+  count: Int,
+) -> Bool {
+  (every one in placed {
+    any k in 0..count { is_chosen[k] and one.1 == entries[k] }
+  })
+    and every k in 0..count {
+      if is_chosen[k] {
+        any one in placed { one.1 == entries[k] }
+      }
+    }
 }
