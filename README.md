@@ -7,6 +7,7 @@ Scores how hard each Python function is to follow, and stops the scores from ris
     ratchet update [FOLDER]   # does the same, and lowers allowances to today's scores
     ratchet explain FILE      # accounts for the score of each function in one file
 
+    ratchet update --only FILE [FOLDER]                   # saves just the changes that have to do with FILE
     ratchet grant --at FILE:LINE --reason TEXT [FOLDER]   # allows an offender today's score, and records why
     ratchet grants [FOLDER]                               # lists the functions that hold grants
     ratchet audit OLD [FOLDER]                            # lists all that's allowed now and wasn't in the baseline OLD
@@ -37,6 +38,21 @@ billing.py:1: amount scores 5, over its allowance of 4, inherited from total in 
 
 1 offender among 1 function.
 ```
+
+## Updating just your own files
+A plain `update` records all that anyone has changed. To keep other people's lines out of your pull request, name your files:
+
+```text
+$ ratchet update --only cart.py --only fax.py
+0 offenders among 5 functions.
+Updated the baseline:
+  lowered  total in cart.py from 5 to 4
+  dropped  send in fax.py
+```
+
+Write each file as `check` prints it, relative to FOLDER. It can be any that `check` reads or that the baseline has entries for, such as one that you've deleted. If any is neither, nothing changes. The offenders and the exit code are still the whole project's.
+
+Other files' entries stay as they are, with one exception. A function that moved into or out of a named file is followed and tightened, whichever end you name, so that it keeps its allowance and leaves none behind.
 
 ## Exceptions
 If that branch is really needed, put it on the record:
@@ -136,14 +152,20 @@ Proved of the baseline:
 - The first baseline allows each function its score, or the floor if that's more. The code that it was made from passes.
 - Each function is judged by one old function's allowance, or else by the limit. `check` gives its 0 just if every score is within that, and only after it has read and judged every file that it found. It changes no file, and if it fails, it exits with 2.
 - The tightened baseline keeps the policy, and allows no function more than it was just judged by. It leaves no slack above the floor, takes away no points that are in use, and lowers nothing past the floor.
-- `init` saves only that first baseline, and `update` only the tightened form of the one that it replaces.
-- If a file defines a name once, both before and after an update, that name's allowance doesn't rise. A property's getter and setter share a name, so this leaves them out.
-- A second update of the same code changes nothing, and finds the same offenders.
+- `init` saves only that first baseline, and a plain `update` only the tightened form of the one that it replaces.
+- If a file defines a name once, both before and after a plain update, that name's allowance doesn't rise. A property's getter and setter share a name, so this leaves them out.
+- A second plain update of the same code changes nothing, and finds the same offenders.
+
+Proved of `update --only`:
+- It keeps the policy, and saves only what it worked out from the baseline that it replaces.
+- Each entry that it saves is either an old one, unchanged, or what a plain update would save for a function that's in a named file or came from one.
+- Every function in a named file gets the entry that a plain update would give it. An entry of another file stays, unless its function has moved to a named file.
+- If it covers every file, it works out the same baseline and the same changes as a plain update.
 
 Proved of grants:
 - A function holds only the grants of the one entry that its allowance comes from, so no two functions hold the same grant. The first baseline has none.
 - An allowance that falls takes away just the granted points above it. The grants that are left keep their order, starts and reasons.
-- `update` saves no granted point that wasn't both granted and allowed before it, or that isn't allowed after it.
+- A plain `update` saves no granted point that wasn't both granted and allowed before it, or that isn't allowed after it.
 - Given a baseline and the code, a grant is refused just if one of its places isn't an offender's. It keeps the policy, and `grant` saves only what it worked out from the baseline that it replaces.
 - `grants` and `audit` change no file.
 
@@ -157,6 +179,7 @@ Only tested:
 - That moving or renaming a function leaves its fingerprint as it was, that twins have the same score, that fingerprints stay as they were saved, and how well they estimate likeness. "The same structure" means the same 64-bit hash of it.
 - Who wins a tie in pairing, which is compared with a slow model, and that pairing always finishes.
 - That a grant drops no entry, and that its own check (below) never stops it. These are tried on drawn projects that are full of twins and ties.
+- Which names `update --only` accepts, and that it covers each file that's named. So are the order of its entries, that it drops those of functions that are gone and adds no duplicates, that it follows a move from either end, and that its own check (below) never stops it.
 - Printing, including that the printed points add up to the printed score, and the order in which rises and grants are listed.
 - Finding the files, reading the options, and the exit codes of runs that don't fail, apart from the 0 of `check` and `audit`.
 - That a saved baseline reads back the same, even after a crash, a disk fault or two runs at once, and that grants and updates that run at once lose none of each other's work.
@@ -164,5 +187,6 @@ Only tested:
 Checked at run time:
 - A baseline that's read has no negative allowance, limit or floor, no invalid pattern or reason, and no grants that are empty, overlap or are out of order.
 - Before every grant is saved, the code is paired with the new baseline. Each function that was named has to be allowed exactly its score and hold one more grant, and every other has to have the allowance and the grants that it had.
+- So it is before every `update --only`. Each function whose entry was saved has to have the allowance and the grants that a plain update would leave it, and every other those that it had.
 
 A run over 3.6 million lines, with 176,000 functions, took about a minute and 340 MB.

@@ -1,4 +1,5 @@
 // ratchet init | check | update | grant | grants [FOLDER]
+// ratchet update --only FILE [FOLDER]
 // ratchet audit OLD [FOLDER]
 // ratchet explain FILE
 //
