@@ -10,7 +10,7 @@ Scores how hard each Python function is to follow, and stops the scores from ris
     ratchet update --only FILE [FOLDER]                   # saves just the changes that have to do with FILE
     ratchet grant --at FILE:LINE --reason TEXT [FOLDER]   # allows an offender today's score, and records why
     ratchet grants [FOLDER]                               # lists the functions that hold grants
-    ratchet audit OLD [FOLDER]                            # lists all that's allowed now and wasn't in the baseline OLD
+    ratchet audit OLD [FOLDER]                            # lists what's allowed now and wasn't in the baseline OLD
 
 FOLDER is the current folder by default. The exit code is 0 if all is well, 1 if `check` or `update` finds offenders or `audit` finds an unexplained rise, and 2 if the job couldn't be done, as when a file doesn't parse.
 
@@ -52,7 +52,7 @@ Updated the baseline:
 
 Write each file as `check` prints it, relative to FOLDER. It can be any that `check` reads or that the baseline has entries for, such as one that you've deleted. If any is neither, nothing changes. The offenders and the exit code are still the whole project's.
 
-Other files' entries stay as they are, with one exception. A function that moved into or out of a named file is followed and tightened, whichever end you name, so that it keeps its allowance and leaves none behind.
+Other files' entries stay as they are, with one exception. A function that moved into or out of a named file is followed and tightened, whichever end you name, so that it keeps its allowance and leaves none behind. [Pairing](#pairing) decides what has moved, and it can be wrong. If you delete a short function and someone adds a similar one in another file, or the reverse, their change is saved with yours. Look at the `followed` lines before you commit.
 
 ## Exceptions
 If that branch is really needed, put it on the record:
@@ -138,19 +138,21 @@ A name includes the classes and functions around it, as in `Cart.total`. Structu
 ## What's proved, and what isn't
 The proofs start from what Python reports of each function and from its fingerprint, and they cover the runs that finish. They stop at the values that are handed over to be printed or saved.
 
+The rules for the baseline, `update --only`, grants and audits all take pairing's word for which function is which. Pairing can take an unrelated function for one that has moved, if it has the same name or a similar structure, as short functions often do.
+
 Proved of scores:
 - The points of an account's lines add up to the score, and each line's reasons add up to its points. The reasons are just the function's own, each once and under its own line.
 - A score doesn't depend on which lines the code is on.
 
 Proved of pairing:
-- A function that's only moved or renamed keeps its own allowance, if nothing else could be taken for it. That leaves out two cases: its old or new name belongs to another function in that file, or it has a twin (a function of exactly the same structure) that hasn't stayed put under a name that its file defines once.
-- So does one that keeps its name, wherever it goes and however much it's edited. That leaves out the case where another function has its name, or its old or new structure, and hasn't stayed put in that way.
+- A function that's only moved or renamed keeps its own allowance, if nothing else could be taken for it. That leaves out two cases: its old or new name belongs to another function in that file, or a twin of it hasn't stayed put. A twin has exactly the same structure. A function has stayed put if it has kept its file and its name, and that file defines the name only once.
+- So does one that keeps its name, wherever it goes and however much it's edited. That leaves out the case where another function has its name, or its old or new structure, and hasn't stayed put.
 - In every case, pairing follows the order above. An old and a new function that match are only kept apart if one of them has a partner that's at least as close, and two that don't match are never paired.
 - No old function passes its allowance to two.
 
 Proved of the baseline:
 - The first baseline allows each function its score, or the floor if that's more. The code that it was made from passes.
-- Each function is judged by one old function's allowance, or else by the limit. `check` gives its 0 just if every score is within that, and only after it has read and judged every file that it found. It changes no file, and if it fails, it exits with 2.
+- Each function is judged by one old function's allowance, or else by the limit. `check` exits with 0 exactly when every score is within that, and only after it has read and judged every file that it found. It changes no file, and if it can't do the job, it exits with 2.
 - The tightened baseline keeps the policy, and allows no function more than it was just judged by. It leaves no slack above the floor, takes away no points that are in use, and lowers nothing past the floor.
 - `init` saves only that first baseline, and a plain `update` only the tightened form of the one that it replaces.
 - If a file defines a name once, both before and after a plain update, that name's allowance doesn't rise. A property's getter and setter share a name, so this leaves them out.
@@ -158,28 +160,31 @@ Proved of the baseline:
 
 Proved of `update --only`:
 - It keeps the policy, and saves only what it worked out from the baseline that it replaces.
-- Each entry that it saves is either an old one, unchanged, or what a plain update would save for a function that's in a named file or came from one.
-- Every function in a named file gets the entry that a plain update would give it. An entry of another file stays, unless its function has moved to a named file.
-- If it covers every file, it works out the same baseline and the same changes as a plain update.
+- Each entry that it saves is either an old one, unchanged, or what a plain update would save for a function that's in a named file or is paired with an entry of one.
+- Every function in a named file gets the entry that a plain update would give it. An entry of another file stays, unless it's paired with a function in a named file.
+- So other people's work stays out of the baseline, but only as long as pairing doesn't take it for a move to or from a named file.
+- Naming every file, deleted ones included, gives the same baseline and the same changes as a plain update.
 
 Proved of grants:
 - A function holds only the grants of the one entry that its allowance comes from, so no two functions hold the same grant. The first baseline has none.
 - An allowance that falls takes away just the granted points above it. The grants that are left keep their order, starts and reasons.
 - A plain `update` saves no granted point that wasn't both granted and allowed before it, or that isn't allowed after it.
-- Given a baseline and the code, a grant is refused just if one of its places isn't an offender's. It keeps the policy, and `grant` saves only what it worked out from the baseline that it replaces.
+- Once its reason is accepted and the baseline and the code are read, a grant is refused exactly when one of its places isn't an offender's. It keeps the policy, and `grant` saves only what it worked out from the baseline that it replaces.
 - `grants` and `audit` change no file.
 
 Proved of audits:
-- An audit finds each function that's allowed more than OLD allows it, with those of its grants that end above that, and finds no other. It calls a rise explained just if those grants cover every point.
-- `audit` gives its 0 just if every rise is explained, neither the limit nor the floor is higher, and OLD has every exclusion.
+- An audit finds each function that's allowed more than OLD allows it, with those of its grants that end above that, and finds no other. It calls a rise explained exactly when those grants cover every point.
+- `audit` exits with 0 exactly when every rise is explained, neither the limit nor the floor is higher, and OLD has every exclusion.
 - If a check and an audit both pass, every point that a function scores above what OLD allows it is covered by a grant that the audit lists for that function.
+- These rules cover only the functions that `check` reads today. An audit doesn't report an entry that no function uses yet, or code that's newly skipped because it's hidden, linked or in a folder with a pyvenv.cfg.
 
 Only tested:
 - The Python that reads the code, and that scores follow the tables above. So is the part of "comments never count" which says that they change nothing but line numbers. These are tried on drawn mixtures of all the constructs.
 - That moving or renaming a function leaves its fingerprint as it was, that twins have the same score, that fingerprints stay as they were saved, and how well they estimate likeness. "The same structure" means the same 64-bit hash of it.
 - Who wins a tie in pairing, which is compared with a slow model, and that pairing always finishes.
 - That a grant drops no entry, and that its own check (below) never stops it. These are tried on drawn projects that are full of twins and ties.
-- Which names `update --only` accepts, and that it covers each file that's named. So are the order of its entries, that it drops those of functions that are gone and adds no duplicates, that it follows a move from either end, and that its own check (below) never stops it.
+- Which names `update --only` accepts, and that it leaves out no file that you name.
+- That `update --only` keeps entries in order, drops those of functions that are gone, adds no duplicates, follows a move from either end, and is never stopped by its own check (below).
 - Printing, including that the printed points add up to the printed score, and the order in which rises and grants are listed.
 - Finding the files, reading the options, and the exit codes of runs that don't fail, apart from the 0 of `check` and `audit`.
 - That a saved baseline reads back the same, even after a crash, a disk fault or two runs at once, and that grants and updates that run at once lose none of each other's work.
@@ -187,6 +192,7 @@ Only tested:
 Checked at run time:
 - A baseline that's read has no negative allowance, limit or floor, no invalid pattern or reason, and no grants that are empty, overlap or are out of order.
 - Before every grant is saved, the code is paired with the new baseline. Each function that was named has to be allowed exactly its score and hold one more grant, and every other has to have the allowance and the grants that it had.
-- So it is before every `update --only`. Each function whose entry was saved has to have the allowance and the grants that a plain update would leave it, and every other those that it had.
+- Before `update --only` saves, the code is paired with the new baseline too. Each function whose entry was updated has to have the allowance and the grants that a plain update would leave it, and every other those that it had.
+- If either of those two checks fails, the program panics and saves nothing.
 
 A run over 3.6 million lines, with 176,000 functions, took about a minute and 340 MB.
