@@ -671,6 +671,28 @@ test "update --only follows a move from either end, and leaves no grant for a co
   })
 }
 
+const send = "def send(m):\n    post(m)\n"
+
+test "update --only doesn't save someone else's function that resembles mine" with scenarios {
+  expected = """
+    0 offenders among 2 functions.
+    No allowance changed.
+    Not saved: owner in cart.py may have moved to subject in mail.py. Name both files to save it.
+    """
+
+  with_tool(() => {
+    write_file("shop/cart.py", "def owner(cart):\n    return cart.owner\n")
+    write_file("shop/mail.py", send)
+    expect run_command("init shop").exit_code == 0
+    saved = read_file(baseline_file)
+
+    write_file("shop/cart.py", "")
+    write_file("shop/mail.py", "{send}\ndef subject(m):\n    return m.subject\n")
+    expect run_command("update --only {each("cart.py", "mail.py")} shop") == printed(expected)
+    expect read_file(baseline_file) == saved
+  })
+}
+
 test "naming every file saves and prints what a plain update does" with scenarios {
   files = ["telex", "ship", "labels", "fax", "draft", "cart", "__init__"]
   with_team_changes(() => {
