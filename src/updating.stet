@@ -47,7 +47,20 @@ pub fn whole(baseline: Baseline, review: Review) -> Updated {
 pub fn only(files: Set<Text>, baseline: Baseline, review: Review) -> Updated {
   require review.tightened.policy == baseline.policy
   require review.tightened.functions.size == review.verdicts.size
+  require every i, entry in review.tightened.functions {
+    entry.file == review.verdicts[i].function.identity.file
+  }
+
   claim result.next.policy == baseline.policy
+
+  // **Other files are left alone,** whatever pairing takes for a move.
+  claim every entry in result.next.functions {
+    files.has(entry.file) or baseline.functions.has(entry)
+  }
+
+  claim every entry in baseline.functions {
+    files.has(entry.file) or result.next.functions.has(entry)
+  }
 
   // **Nobody else's work.** An entry is either an old one, or what a plain update would save for a
   // function that's in a named file or came from one.

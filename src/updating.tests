@@ -122,6 +122,16 @@ fn file_names(is_named: [Bool; 3]) -> List<Text> {
   [0, 1, 2].filter(number => is_named[number]).map(number => "{number}.py")
 }
 
+test "the files that aren't named have the same entries, in the same order" (
+  project: Project,
+  is_named: [Bool; 3],
+) {
+  (baseline, files) = (project.baseline(), file_names(is_named))
+  expect updated(files, baseline, project.code()).functions
+      .filter(entry => not files.has(entry.file))
+    == baseline.functions.filter(entry => not files.has(entry.file))
+}
+
 test "the named files' functions are tightened, and unrelated entries stay in their order" (
   project: Project,
   is_named: [Bool; 3],
