@@ -1,7 +1,7 @@
 # Notes
 
 ## Open questions about the spec
-- **What should `update --only` do with a function that moved between a named file and another?** The ticket doesn't say. Dropping its entry would lose its allowance (rule 5), and adding a second would let two functions have it (rules 4 and 10). So if either file is named, the move is followed and tightened as in a plain `update`, though that adds or removes a line of the other file. That goes for anything that pairing takes for a move, even someone else's new `main` after mine is deleted. The alternative is to leave the old entry as it is until both files are named.
+None.
 
 ## Rules that must always hold
 1. The points in a function's account add up exactly to its score.
@@ -15,8 +15,9 @@
 9. If `check` and `audit` both pass, every point that a function scores above what OLD allows it is covered by a grant that `audit` printed.
 10. A grant is held by one function at most, and no command but `grant` brings back points that were paid back.
 11. Grants and updates that run at once lose none of each other's work.
-12. Work that has nothing to do with the files that `update --only` names never shows up in the baseline.
+12. `update --only` never adds, changes or removes an entry of a file that isn't named.
 13. Naming every file, deleted ones included, saves and prints just what a plain `update` does.
+14. A move that isn't saved keeps its allowance and grants.
 
 ## Other rules
 - Only a `def`'s body is scored. Code outside any function isn't, and an inner function's decorators and defaults count toward the function around it.
@@ -30,7 +31,6 @@
 - `update` drops the allowance of a function that's gone. If the function comes back, it's new.
 - An `--only` file is compared as text, as a place is (below), so `./cart.py` and folders are refused. Wrong ones are reported before any code is parsed. A file that has entries but is now excluded counts as deleted.
 - `update --only` puts its entries where a plain `update` would, if the baseline is in order. If it isn't, as after a grant to a moved function, an entry that stays in its file keeps its place among the other files' entries.
-- `update --only` doesn't follow a function into a file that isn't named, if it comes after a twin of the same name there whose own entry is out of date. That twin would take its allowance, so the old entry stays as it is until that file is updated.
 - Twins, which are functions with exactly the same structure, can only be told apart by their names and files. Those that neither tells apart pair in the order of their files and lines, so they may trade allowances. Twins have the same score, so that only matters if their allowances differ, as after a grant to one of them.
 - By default even a rise from 0 to 1 offends. Only a floor gives a simple function room to grow.
 - If a body is renamed and its old name is reused, as by a thin wrapper, the wrapper inherits, and the body counts as new.

@@ -52,7 +52,13 @@ Updated the baseline:
 
 Write each file as `check` prints it, relative to FOLDER. It can be any that `check` reads or that the baseline has entries for, such as one that you've deleted. If any is neither, nothing changes. The offenders and the exit code are still the whole project's.
 
-Other files' entries stay as they are, with one exception. A function that moved into or out of a named file is followed and tightened, whichever end you name, so that it keeps its allowance and leaves none behind. [Pairing](#pairing) decides what has moved, and it can be wrong. If you delete a short function and someone adds a similar one in another file, or the reverse, their change is saved with yours. Look at the `followed` lines before you commit.
+Other files' entries always stay as they are. Nothing can tell a move from your deleting a function while someone else adds a similar one, so a move between files is saved only if you name both. If you name just one, the old entry stays, the function goes on inheriting its allowance and grants, and the run ends with:
+
+```text
+Not saved: owner in cart.py may have moved to subject in mail.py. Name both files to save it.
+```
+
+If a later function in the same file has the same name and structure as one that's waiting, it waits too, with its own `Not saved:` line.
 
 ## Exceptions
 If that branch is really needed, put it on the record:
@@ -160,9 +166,10 @@ Proved of the baseline:
 
 Proved of `update --only`:
 - It keeps the policy, and saves only what it worked out from the baseline that it replaces.
-- Each entry that it saves is either an old one, unchanged, or what a plain update would save for a function that's in a named file or is paired with an entry of one.
-- Every function in a named file gets the entry that a plain update would give it. An entry of another file stays, unless it's paired with a function in a named file.
-- So other people's work stays out of the baseline, but only as long as pairing doesn't take it for a move to or from a named file.
+- A file that isn't named keeps every entry that it had, and gets no different one, whatever pairing takes for a move.
+- Each entry that it saves is either an old one, unchanged, or what a plain update would save for a function that's in a named file, and is new or came from one.
+- A move waits exactly when one of its files is named and the other isn't. A function that waits has its old entry kept.
+- Every other function in a named file gets the entry that a plain update would give it, unless it waits for the move of an earlier twin with the same name and file.
 - Naming every file, deleted ones included, gives the same baseline and the same changes as a plain update.
 
 Proved of grants:
@@ -184,7 +191,7 @@ Only tested:
 - Who wins a tie in pairing, which is compared with a slow model, and that pairing always finishes.
 - That a grant drops no entry, and that its own check (below) never stops it. These are tried on drawn projects that are full of twins and ties.
 - Which names `update --only` accepts, and that it leaves out no file that you name.
-- That `update --only` keeps entries in order, drops those of functions that are gone, adds no duplicates, follows a move from either end, and is never stopped by its own check (below).
+- That `update --only` keeps entries in order, drops those of functions that are gone, adds no duplicates, and is never stopped by its own check (below).
 - Printing, including that the printed points add up to the printed score, and the order in which rises and grants are listed.
 - Finding the files, reading the options, and the exit codes of runs that don't fail, apart from the 0 of `check` and `audit`.
 - That a saved baseline reads back the same, even after a crash, a disk fault or two runs at once, and that grants and updates that run at once lose none of each other's work.

@@ -177,7 +177,9 @@ fn update(folder: Path, only: [Text]) -> u8 {
       none => updating.whole(current, review)
     }
 
-    message = report.offenders(current, review) + report.changes(current, review, updated.selection)
+    message = report.offenders(current, review)
+      + report.changes(current, review, updated.selection)
+      + report.not_saved(current, review, updated.selection)
     passes = review.passes()
     updated.next.encode().into_bytes()
   })

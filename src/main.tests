@@ -655,11 +655,12 @@ test "update --only reports the whole project's offenders" with scenarios {
   })
 }
 
-test "update --only follows a move from either end, and leaves no grant for a copy" with scenarios {
+test "update --only follows a move if both ends are named, and leaves no grant for a copy"
+    with scenarios {
   with_team_changes(() => {
     write_file("ship.py", "")
     write_file("post.py", postage)
-    expect run_command("update --only {each("ship.py", "post.py")}")
+    expect run_command("update --only ship.py --only post.py")
       == saved_changes(["followed postage in ship.py to postage in post.py"])
 
     write_file("ship.py", postage)
@@ -690,6 +691,57 @@ test "update --only doesn't save someone else's function that resembles mine" wi
     write_file("shop/mail.py", "{send}\ndef subject(m):\n    return m.subject\n")
     expect run_command("update --only {each("cart.py", "mail.py")} shop") == printed(expected)
     expect read_file(baseline_file) == saved
+  })
+}
+
+// A function that scores this much.
+fn branching(name: Str, points: Size) -> Text {
+  "def {name}(x):\n{"    if x == 0:\n        g(x)\n".repeat(points)}    return x\n"
+}
+
+const label = "def label(names):\n    return [name.title() for name in names if name]\n"
+
+test "update --only lists a move that waits, and saves it once both files are named"
+    with scenarios {
+  waiting = """
+    0 offenders among 2 functions.
+    Updated the baseline:
+      added    label in b.py, with an allowance of 2
+    Not saved: route in a.py may have moved to route in b.py. Name both files to save it.
+    """
+
+  followed = """
+    0 offenders among 2 functions.
+    Updated the baseline:
+      followed route in a.py to route in b.py
+      lowered  route in b.py from 5 to 3
+    """
+
+  scenarios.run(main, autostart: false, files: [("a.py", branching("route", 5))], () => {
+    expect run_command("init --limit 2").exit_code == 0
+    write_file("a.py", "")
+    write_file("b.py", branching("route", 3) + label)
+    expect run_command("update --only b.py") == printed(waiting)
+    expect run_command("update --only b.py --only a.py") == printed(followed)
+  })
+}
+
+test "update --only lists a twin that waits, and the move keeps its grant" with scenarios {
+  ending = """
+    1 offender among 6 functions.
+    No allowance changed.
+    Not saved: postage in ship.py may have moved to postage in post.py. Name both files to save it.
+    Not saved: postage in post.py has a twin there that may have moved. Save that move first.
+
+    """
+
+  with_team_changes(() => {
+    write_file("ship.py", "")
+    write_file("post.py", postage.repeat(2))
+    held = run_command("grants")
+    outcome = run_command("update --only post.py")
+    expect outcome.exit_code == 1 and outcome.stdout.ends_with(ending)
+    expect run_command("grants") == held
   })
 }
 

@@ -81,7 +81,7 @@ pub fn offenders(baseline: Baseline, review: Review) -> Text {
 pub fn changes(baseline: Baseline, review: Review, selection: Selection) -> Text {
   var lines = List<Text>()
   for i, now in review.tightened.functions {
-    if not selection.is_saved[i] { continue }
+    if selection.outcomes[i] is not :saved { continue }
     ancestor = review.verdicts[i].ancestor else {
       lines.push("added    {title(now)}, with an allowance of {now.allowance}")
       continue
@@ -101,6 +101,22 @@ pub fn changes(baseline: Baseline, review: Review, selection: Selection) -> Text
 
   if lines.is_empty() { return "No allowance changed.\n" }
   "Updated the baseline:\n" + lines.map(line => safe_line("  {line}")).join("")
+}
+
+// Lists what an update of some files has had to leave for later.
+pub fn not_saved(baseline: Baseline, review: Review, selection: Selection) -> Text {
+  var text = ""
+  for i, now in review.tightened.functions {
+    why = match selection.outcomes[i] {
+      :saved | :unrelated => continue
+      :waiting_move(at) => "{title(baseline.functions[at])} may have moved to {title(now)}. Name both files to save it."
+      :waiting_twin => "{title(now)} has a twin there that may have moved. Save that move first."
+    }
+
+    text.add(safe_line("Not saved: {why}"))
+  }
+
+  text
 }
 
 pub fn unknown_file(name: Str) -> Text {

@@ -27,17 +27,24 @@ pub fn named_files(names: [Text], sources: [Text], baseline: Baseline) -> Set<Te
 // A file's name as it is, and as it's printed.
 fn spellings(file: Str) -> List<Text> { [file, printf.replace_control_chars(file)] }
 
+// What becomes of a function's tightened entry.
+pub type Outcome =
+  | saved
+  | unrelated                     // neither its file nor its ancestor's is named
+  | waiting_move(ancestor: Size)  // just one of them is
+  | waiting_twin                  // an earlier twin is waiting, and would take the entry
+
 // The part of an update that's carried out.
 pub data Selection {
-  is_saved: List<Bool>,  // for each function, whether its tightened entry is saved
-  is_kept: List<Bool>,   // for each entry of the old baseline, whether it stays as it is
+  outcomes: List<Outcome>,  // for each function
+  is_kept: List<Bool>,      // for each entry of the old baseline, whether it stays as it is
 }
 
 pub data Updated { selection: Selection, next: Baseline }
 
 pub fn whole(baseline: Baseline, review: Review) -> Updated {
   selection = Selection {
-    is_saved: List.filled(review.verdicts.size, true),
+    outcomes: List.filled(review.verdicts.size, Outcome.saved),
     is_kept: List.filled(baseline.functions.size, false),
   }
 
@@ -63,24 +70,31 @@ pub fn only(files: Set<Text>, baseline: Baseline, review: Review) -> Updated {
   }
 
   // **Nobody else's work.** An entry is either an old one, or what a plain update would save for a
-  // function that's in a named file or came from one.
+  // function that's in a named file, and is new or came from one.
   claim every entry in result.next.functions {
     baseline.functions.has(entry) or any i, verdict in review.verdicts {
-      entry == review.tightened.functions[i] and is_related(files, baseline, verdict)
+      entry == review.tightened.functions[i]
+        and files.has(verdict.function.identity.file)
+        and not is_half_named(files, baseline, verdict)
     }
   }
 
-  // Another file's entry stays, unless its function has moved to a named file.
-  claim every at, entry in baseline.functions {
-    files.has(entry.file) or result.next.functions.has(entry) or any verdict in review.verdicts {
-      verdict.ancestor == at and files.has(verdict.function.identity.file)
-    }
-  }
-
-  // Each function in a named file is saved as a plain update would save it.
+  // **A move waits** just if one of its files is named and the other isn't. Its old entry stays.
+  claim result.selection.outcomes.size == review.verdicts.size
   claim every i, verdict in review.verdicts {
-    if files.has(verdict.function.identity.file) {
+    (result.selection.outcomes[i] is :waiting_move(_)) == is_half_named(files, baseline, verdict)
+  }
+
+  claim every at, entry in baseline.functions {
+    if is_still_needed(review, result.selection.outcomes, at) { result.next.functions.has(entry) }
+  }
+
+  // Any other function in a named file is saved as a plain update would save it, or waits for a
+  // twin.
+  claim every i, verdict in review.verdicts {
+    if files.has(verdict.function.identity.file) and not is_half_named(files, baseline, verdict) {
       result.next.functions.has(review.tightened.functions[i])
+        or waits_for_twin(result.selection.outcomes, review, i)
     }
   }
 
@@ -106,7 +120,7 @@ pub fn only(files: Set<Text>, baseline: Baseline, review: Review) -> Updated {
   // A changed entry could change who pairs with whom, and ties in pairing aren't proved.
   for i, now in ratchet.review(next, review.verdicts.map(verdict => verdict.function)).verdicts {
     was = review.verdicts[i]
-    wanted = if selection.is_saved[i] {
+    wanted = if selection.outcomes[i] is :saved {
       review.tightened.functions[i].allowance
     } else {
       was.allowance
@@ -120,11 +134,23 @@ pub fn only(files: Set<Text>, baseline: Baseline, review: Review) -> Updated {
   Updated { selection, next }
 }
 
-spec fn is_related(files: Set<Text>, baseline: Baseline, verdict: Verdict) -> Bool {
-  files.has(verdict.function.identity.file)
-    or (verdict.ancestor is some(at)
-      and baseline.functions.get(at) is some(was)
-      and files.has(was.file))
+// The function has moved between a file that's named and one that isn't.
+spec fn is_half_named(files: Set<Text>, baseline: Baseline, verdict: Verdict) -> Bool {
+  verdict.ancestor is some(at)
+    and baseline.functions.get(at) is some(was)
+    and files.has(was.file) != files.has(verdict.function.identity.file)
+}
+
+spec fn waits_for_twin(outcomes: [Outcome], review: Review, at: Int) -> Bool {
+  outcomes[at] is :waiting_twin
+    and has_waiting_move(outcomes, review, at, review.verdicts[at].function.identity)
+}
+
+// One of the first `count` functions has this identity, and its move is waiting.
+spec fn has_waiting_move(outcomes: [Outcome], review: Review, count: Int, twin: Identity) -> Bool {
+  any i in 0..count {
+    outcomes[i] is :waiting_move(_) and review.verdicts[i].function.identity == twin
+  }
 }
 
 spec fn names_every_file(files: Set<Text>, baseline: Baseline, review: Review) -> Bool {
@@ -132,63 +158,81 @@ spec fn names_every_file(files: Set<Text>, baseline: Baseline, review: Review) -
     and every verdict in review.verdicts { files.has(verdict.function.identity.file) }
 }
 
-// A move is saved whole if either of its files is named. To drop the old entry alone would lose the
-// allowance, and to add the new one alone would leave the old one for a second heir.
+// Nothing can tell a move from one person's deletion and another's addition, so it's saved only if
+// both of its files are named.
 //
-// Twins of one name in one file take their entries in order. So none is saved after a twin whose
-// entry stays out of date, which would take its allowance.
+// Twins of one name in one file take their entries in order. So none is saved after a twin that's
+// waiting, which would take its allowance.
 fn select(files: Set<Text>, baseline: Baseline, review: Review) -> Selection {
-  claim result.is_saved.size == review.verdicts.size
+  claim result.outcomes.size == review.verdicts.size
     and result.is_kept.size == baseline.functions.size
-  claim every i, verdict in review.verdicts {
-    if result.is_saved[i] {
-      is_related(files, baseline, verdict)
-    } else {
-      not files.has(verdict.function.identity.file)
-    }
-  }
-
-  // An entry is kept just if its file isn't named, unless its heir decides otherwise.
+  claim every i in 0..review.verdicts.size { is_due(files, baseline, review, result.outcomes, i) }
   claim every at, entry in baseline.functions {
-    result.is_kept[at] != files.has(entry.file) or any i, verdict in review.verdicts {
-      verdict.ancestor == at and result.is_kept[at] != result.is_saved[i]
-    }
+    result.is_kept[at]
+      == (not files.has(entry.file) or is_still_needed(review, result.outcomes, at))
   }
 
-  var is_saved = List<Bool>(), out_of_date = Set<Identity>()
+  var outcomes = List<Outcome>(), waiting = Set<Identity>()
   var is_kept = baseline.functions.map(entry => not files.has(entry.file))
   for done, verdict in review.verdicts {
-    invariant is_saved.size == done and is_kept.size == baseline.functions.size
+    invariant outcomes.size == done and is_kept.size == baseline.functions.size
+    invariant every i in 0..done { is_due(files, baseline, review, outcomes, i) }
+    invariant every twin in waiting { has_waiting_move(outcomes, review, done, twin) }
     invariant every at, entry in baseline.functions {
-      is_kept[at] != files.has(entry.file) or any i in 0..done {
-        review.verdicts[i].ancestor == at and is_kept[at] != is_saved[i]
-      }
+      is_kept[at] == (not files.has(entry.file) or is_still_needed(review, outcomes, at))
     }
 
     now = verdict.function.identity
-    var saves = files.has(now.file)
-    if verdict.ancestor is some(at) {
-      was = baseline.functions[at].identity()
-      if files.has(was.file) and not out_of_date.has(now) { saves = true }
-      if not saves and was != now { _ = out_of_date.add(now) }
-      is_kept[at] = not saves
+    is_named = files.has(now.file)
+    outcome: Outcome = match verdict.ancestor {
+      some(at) if files.has(baseline.functions[at].file) != is_named => :waiting_move(at)
+      _ if not is_named => :unrelated
+      _ if waiting.has(now) => :waiting_twin
+      else => :saved
     }
 
-    is_saved.push(saves)
+    if outcome is :waiting_move(_) { _ = waiting.add(now) }
+    if outcome is not :saved and verdict.ancestor is some(at) { is_kept[at] = true }
+    outcomes.push(outcome)
   }
 
-  Selection { is_saved, is_kept }
+  Selection { outcomes, is_kept }
+}
+
+// This function's outcome is one that the named files allow.
+spec fn is_due(
+  files: Set<Text>,
+  baseline: Baseline,
+  review: Review,
+  outcomes: [Outcome],
+  i: Int,
+) -> Bool {
+  verdict = review.verdicts[i]
+  if is_half_named(files, baseline, verdict) {
+    outcomes[i] is :waiting_move(at) and verdict.ancestor == at
+  } else if files.has(verdict.function.identity.file) {
+    outcomes[i] is :saved or waits_for_twin(outcomes, review, i)
+  } else {
+    outcomes[i] is :unrelated
+  }
+}
+
+// A function that isn't saved inherits from this entry.
+spec fn is_still_needed(review: Review, outcomes: [Outcome], at: Int) -> Bool {
+  any i, outcome in outcomes { outcome is not :saved and review.verdicts[i].ancestor == at }
 }
 
 // Puts the saved entries into the gaps between the kept ones, where gap n has n of those before it.
 // A function that's still in its file has its ancestor's gap. Any other follows the function before
 // it in its file, or else goes where that file belongs. Twins of one name stay in their order.
 fn merge(selection: Selection, baseline: Baseline, review: Review) -> List<Entry> {
-  proved require selection.is_saved.size == review.verdicts.size == review.tightened.functions.size
+  proved require selection.outcomes.size == review.verdicts.size == review.tightened.functions.size
   proved require selection.is_kept.size == baseline.functions.size
   claim every entry in result {
     (any at, was in baseline.functions { selection.is_kept[at] and entry == was })
-      or any i, now in review.tightened.functions { selection.is_saved[i] and entry == now }
+      or any i, now in review.tightened.functions {
+        selection.outcomes[i] is :saved and entry == now
+      }
   }
 
   claim every at, was in baseline.functions {
@@ -196,10 +240,11 @@ fn merge(selection: Selection, baseline: Baseline, review: Review) -> List<Entry
   }
 
   claim every i, now in review.tightened.functions {
-    if selection.is_saved[i] { result.has(now) }
+    if selection.outcomes[i] is :saved { result.has(now) }
   }
 
-  spec is_whole = not selection.is_kept.has(true) and not selection.is_saved.has(false)
+  spec is_saved = selection.outcomes.map(outcome => outcome is :saved)
+  spec is_whole = not selection.is_kept.has(true) and not is_saved.has(false)
   claim if is_whole { result == review.tightened.functions }
 
   var kept = List<(Int, Entry)>(), old_gaps = List<Int>()
@@ -217,7 +262,7 @@ fn merge(selection: Selection, baseline: Baseline, review: Review) -> List<Entry
   for i, verdict in review.verdicts {
     invariant every _, gap in file_gaps { 0 <= gap <= kept.size }
     invariant every _, gap in twin_gaps { 0 <= gap <= kept.size }
-    invariant holds_chosen(saved, review.tightened.functions, selection.is_saved, i)
+    invariant holds_chosen(saved, review.tightened.functions, is_saved, i)
     invariant if is_whole {
       saved.size == i
         and every k, one in saved { one.0 == 0 and one.1 == review.tightened.functions[k] }
@@ -234,7 +279,7 @@ fn merge(selection: Selection, baseline: Baseline, review: Review) -> List<Entry
 
     gap = max(gap, twin_gaps.get(now) else gap)
     twin_gaps[now] = gap
-    if selection.is_saved[i] { saved.push((gap, review.tightened.functions[i])) }
+    if selection.outcomes[i] is :saved { saved.push((gap, review.tightened.functions[i])) }
   }
 
   (saved + kept).sorted_by(((gap, _)) => gap).map(((_, entry)) => entry)

@@ -42,37 +42,56 @@ test "a named file's entries are lowered, added and dropped, and no other's are"
     == baseline.functions[..2] + start(today[2..]).functions
 }
 
-test "a move is saved whole if either of its files is named, and not if neither is" {
+test "a move is saved only if both of its files are named" {
   var baseline = start([distinct("a.py", "f", 6)])
   baseline.functions[0].grants = [Grant { start: 3, end: 6, reason: "Why" }]
   today = [function(each("f", "renamed"), 5, file: "b.py", family: "f")]
-  expect updated([each("a.py", "b.py")], baseline, today).functions
+  expect updated(["a.py", "b.py"], baseline, today).functions
     == [Entry.of(today[0].identity, 5, [Grant { start: 3, end: 5, reason: "Why" }])]
-  expect updated(["c.py"], baseline, today) == baseline
+  expect updated([each("a.py", "b.py", "c.py")], baseline, today) == baseline
 }
 
-test "a move into another file saves nothing else of that file" {
-  (f, g, h) = (distinct("b.py", "f", 4), distinct("b.py", "g", 4), distinct("b.py", "h", 4))
-  today = [distinct("b.py", "g", 1), distinct("b.py", "new", 1), f]
-  expect updated(["a.py"], start([distinct("a.py", "f", 4), g, h]), today) == start([g, f, h])
+test "a move that waits holds up nothing else in either file" {
+  (f, g, h) = (distinct("a.py", "f", 4), distinct("b.py", "g", 4), distinct("a.py", "h", 4))
+  today = [distinct("b.py", "g", 1), distinct("b.py", "new", 1), distinct("b.py", "f", 4)]
+  expect updated(["a.py"], start([f, h, g]), today) == start([f, g])
+  expect updated(["b.py"], start([f, h, g]), today) == start([f, h, today[0], today[1]])
 }
 
 test "a function that moves in behind its twin keeps its own allowance" {
   twin = distinct("a.py", "f", 5)
   var baseline = start([distinct("b.py", "f", 5), twin])
   baseline.functions[1].allowance = 3
-  next = updated(["b.py"], baseline, [twin, twin])
+  next = updated(["a.py", "b.py"], baseline, [twin, twin])
   expect next.functions.map(entry => entry.file) == ["a.py", "a.py"]
   expect allowances(next, [twin, twin]) == [3, 5]
 }
 
-test "a move waits for an earlier twin whose entry is out of date" {
+test "a twin that comes before a waiting move is saved" {
   twin = distinct("a.py", "f", 5)
   baseline = start([distinct("a.py", "f", 3), distinct("b.py", "f", 5)])
   expect allowances(baseline, [twin, twin]) == [3, 5]
   expect updated(["b.py"], baseline, [twin, twin]) == baseline
-  expect updated(["a.py"], baseline, [twin, twin])
-    == ratchet.review(baseline, [twin, twin]).tightened
+  expect updated(["a.py"], baseline, [twin, twin]).functions
+    == [Entry.of(twin.identity, 3), baseline.functions[1]]
+}
+
+fn outcomes(files: [Text], baseline: Baseline, today: [Function]) -> List<Outcome> {
+  only(Set.of(files), baseline, ratchet.review(baseline, today)).selection.outcomes
+}
+
+test "a twin waits if a waiting move would take its allowance" {
+  twin = distinct("b.py", "f", 5)
+  baseline = start([distinct("a.py", "f", 5), distinct("c.py", "f", 4)].first_items(each(1, 2)))
+  expect outcomes(["b.py", "c.py"], baseline, [twin, twin]) == [:waiting_move(0), :waiting_twin]
+  expect updated(["b.py", "c.py"], baseline, [twin, twin]) == baseline
+}
+
+test "a twin waits if a waiting move would lose only its grants" {
+  twin = distinct("b.py", "f", 5)
+  var baseline = start([distinct("a.py", "f", 5)], limit: 5)
+  baseline.functions[0].grants = [Grant { start: 3, end: 5, reason: "Why" }]
+  expect updated(["b.py"], baseline, [twin, twin]) == baseline
 }
 
 test "a new file's entries go where a plain update would put them" {
@@ -132,40 +151,43 @@ test "the files that aren't named have the same entries, in the same order" (
     == baseline.functions.filter(entry => not files.has(entry.file))
 }
 
-test "the named files' functions are tightened, and unrelated entries stay in their order" (
+test "each function is tightened, or else keeps its allowance and grants" (
   project: Project,
   is_named: [Bool; 3],
 ) {
   (baseline, today, files) = (project.baseline(), project.code(), file_names(is_named))
-  next = updated(files, baseline, today)
+  (next, found) = (updated(files, baseline, today), outcomes(files, baseline, today))
   (before, after) = (ratchet.review(baseline, today), ratchet.review(next, today))
 
-  var related = List<Int>()
+  var moves = List<Identity>()
   for i, was in before.verdicts {
     (now, tightened) = (after.verdicts[i], before.tightened.functions[i])
-    is_unchanged = now.allowance == was.allowance and now.grants == was.grants
-    is_tightened = now.ancestor is some(at) and next.functions[at] == tightened
-    if files.has(tightened.file) {
-      related.push(i)
-      expect is_tightened
-    } else if was.ancestor is some(at) and files.has(baseline.functions[at].file) {
-      related.push(i)
-      follows_twin = today[..i].any(other => other.identity == today[i].identity)
-      expect is_tightened or (follows_twin and is_unchanged)
+    is_named_here = files.has(tightened.file)
+    if was.ancestor is some(at) and files.has(baseline.functions[at].file) != is_named_here {
+      moves.push(today[i].identity)
+      expect found[i] == :waiting_move(at)
+    } else if is_named_here {
+      expect found[i] is :saved or (found[i] is :waiting_twin and moves.has(today[i].identity))
     } else {
-      expect is_unchanged
+      expect found[i] is :unrelated
+    }
+
+    if found[i] is :saved {
+      expect now.ancestor is some(at) and next.functions[at] == tightened
+    } else {
+      expect now.allowance == was.allowance and now.grants == was.grants
     }
   }
 
-  expect other_entries(next, after, related)
-    == other_entries(baseline, before, related).filter(entry => not files.has(entry.file))
+  expect unused_entries(next, after)
+    == unused_entries(baseline, before).filter(entry => not files.has(entry.file))
 }
 
-// The entries that none of these functions descends from.
-fn other_entries(baseline: Baseline, review: Review, functions: [Int]) -> List<Entry> {
+// The entries that no function descends from.
+fn unused_entries(baseline: Baseline, review: Review) -> List<Entry> {
   var entries = List<Entry>()
   for at, entry in baseline.functions {
-    if not functions.any(i => review.verdicts[i].ancestor == at) { entries.push(entry) }
+    if not review.verdicts.any(verdict => verdict.ancestor == at) { entries.push(entry) }
   }
 
   entries

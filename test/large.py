@@ -44,11 +44,11 @@ assert len(before) == COUNT
 shutil.rmtree("old")
 write_project("new", 73, "")
 
-# Naming some of the old files and some of the new saves just the moves that have an end in one.
+# Naming some of the old files and some of the new saves just the moves that have both ends in those.
 shutil.copy("complexity-baseline.json", "main.json")
 options = " ".join(f"--only {folder}/m{file}.py" for folder in ["old", "new"] for file in range(10))
 assert allowances_after(f"update {options}") == {
-    number: allowance - 1 if int(number) % 100 < 10 or int(number) % 73 < 10 else allowance
+    number: allowance - 1 if int(number) % 100 < 10 and int(number) % 73 < 10 else allowance
     for number, allowance in before.items()
 }
 
