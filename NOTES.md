@@ -31,6 +31,7 @@ None.
 - `update` drops the allowance of a function that's gone. If the function comes back, it's new.
 - An `--only` file is compared as text, as a place is (below), so `./cart.py` and folders are refused. Wrong ones are reported before any code is parsed. A file that has entries but is now excluded counts as deleted.
 - `update --only` puts its entries where a plain `update` would, if the baseline is in order. If it isn't, as after a grant to a moved function, an entry that stays in its file keeps its place among the other files' entries.
+- `update --only` also makes a twin wait if saving it would change which old entry a function of another name or structure inherits from, even one that allows the same. A move between two files that aren't named isn't listed.
 - Twins, which are functions with exactly the same structure, can only be told apart by their names and files. Those that neither tells apart pair in the order of their files and lines, so they may trade allowances. Twins have the same score, so that only matters if their allowances differ, as after a grant to one of them.
 - By default even a rise from 0 to 1 offends. Only a floor gives a simple function room to grow.
 - If a body is renamed and its old name is reused, as by a thin wrapper, the wrapper inherits, and the body counts as new.

@@ -58,7 +58,7 @@ Other files' entries always stay as they are. Nothing can tell a move from your 
 Not saved: owner in cart.py may have moved to subject in mail.py. Name both files to save it.
 ```
 
-If a later function in the same file has the same name and structure as one that's waiting, it waits too, with its own `Not saved:` line.
+If a later function in the same file has the same name and structure as one that's waiting, and saving it would alter a waiting function's allowance or grants, it waits too, with its own `Not saved:` line.
 
 ## Exceptions
 If that branch is really needed, put it on the record:

@@ -94,6 +94,22 @@ test "a twin waits if a waiting move would lose only its grants" {
   expect updated(["b.py"], baseline, [twin, twin]) == baseline
 }
 
+test "a twin is saved if that alters nothing, in the place of the one that will take its entry" {
+  (twin, other) = (distinct("b.py", "f", 2), distinct("b.py", "g", 1))
+  (moved, today) = (distinct("a.py", "f", 2), [twin, other, twin])
+  expect outcomes(["b.py"], start([moved]), today) == [:waiting_move(0), :saved, :saved]
+  expect updated(["b.py"], start([moved]), today) == start([moved, twin, other])
+}
+
+test "a twin waits if saving it would make two waiting moves trade allowances" {
+  var baseline = start([function("old", 2), function("older", 2), distinct("a.py", "h", 1)])
+  baseline.functions[1].allowance = 7
+  (f, g) = (function("f", 2, file: "b.py"), function("g", 2, file: "b.py"))
+  h = distinct("b.py", "h", 1)
+  expect outcomes(["b.py"], baseline, [h, f, g, f, h])
+    == [:waiting_move(2), :waiting_move(0), :waiting_move(1), :waiting_twin, :saved]
+}
+
 test "a new file's entries go where a plain update would put them" {
   today = ["a.py", "a/b.py", "b.py"].map(file => distinct(file, file, 1))
   file = each(today).identity.file
@@ -172,7 +188,11 @@ test "each function is tightened, or else keeps its allowance and grants" (
       expect found[i] is :unrelated
     }
 
-    if found[i] is :saved {
+    if found[i] is :saved and moves.has(today[i].identity) {
+      // It trades entries with a twin that's waiting.
+      expect next.functions.has(tightened)
+      expect now.allowance == tightened.allowance and now.grants == tightened.grants
+    } else if found[i] is :saved {
       expect now.ancestor is some(at) and next.functions[at] == tightened
     } else {
       expect now.allowance == was.allowance and now.grants == was.grants
@@ -201,4 +221,34 @@ test "a second update of the same files changes nothing, and a plain one finishe
   next = updated(files, baseline, today)
   expect updated(files, next, today) == next
   expect ratchet.review(next, today).tightened == ratchet.review(baseline, today).tightened
+}
+
+// Everything here has the same structure, and moves to b.py, so all that tells two apart is a name.
+data Twin { is_named: Bool, name: Bit, is_renamed: Bool, allowance: Bit }
+
+test "among many twins, each keeps what it's due, and a second update changes nothing" (
+  twins: List<Twin>,
+  limit: Bit,
+  names: List<Bit>,
+) {
+  var baseline = start([], limit)
+  for twin in twins {
+    name = if twin.is_renamed { "old" } else { "f{twin.name}" }
+    was = function(name, 1, file: if twin.is_named { "c.py" } else { "a.py" })
+    baseline.functions.push(Entry.of(was.identity, twin.allowance))
+  }
+
+  today = names.map(name => function("f{name}", 1, file: "b.py"))
+  next = updated(["b.py", "c.py"], baseline, today)
+  expect allowances(next, today) == allowances(baseline, today)
+  expect updated(["b.py", "c.py"], next, today) == next
+}
+
+test "a new twin waits just if saving it would alter an allowance" (moved: List<Bit>) {
+  (twin, first) = (function("f", 1, file: "b.py"), function("f", 1).identity)
+  baseline = Baseline { ..start([]), functions: moved.map(allowance => Entry.of(first, allowance)) }
+  today = List.filled(moved.size + 1, twin)
+  forced = Baseline { ..baseline, functions: baseline.functions + start([twin]).functions }
+  is_harmless = allowances(forced, today)[..moved.size] == allowances(baseline, today)[..moved.size]
+  expect updated(["b.py"], baseline, today) == if is_harmless { forced } else { baseline }
 }
