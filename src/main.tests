@@ -782,3 +782,52 @@ test "updates of different files at once lose none of each other's work" with sc
     check_concurrent("update --only cart.py", other)
   })
 }
+
+// A first baseline of these files, which are put in a folder of their own.
+fn baseline_of(folder: Str, files: [(Text, Text)]) -> Text {
+  for (name, source) in files { write_file("{folder}/{name}", source) }
+  expect run_command("init {folder}").exit_code == 0
+  read_file("{folder}/{top_baseline}") else panic("init saves a baseline")
+}
+
+test "audit catches an allowance that's kept for later, until update drops it" with scenarios {
+  with_tool(() => {
+    write_file("old.json", baseline_of("old", [("b.py", send)]))
+    _ = baseline_of("app", [("b.py", send + branching("big", 30))])
+    write_file("app/b.py", send)
+    expect run_command("audit old.json app")
+      == printed("unused entry: big in b.py is allowed 30, unexplained\n1 rise, 1 unexplained.", 1)
+
+    expect run_command("update app").exit_code == 0
+    expect run_command("audit old.json app") == printed("0 rises, 0 unexplained.")
+  })
+}
+
+test "audit lists the unused entries that OLD doesn't excuse, after the functions" with scenarios {
+  expected = """
+    mail.py:1: send is allowed 1, up from 0, unexplained
+    unused entry: big in b.py is allowed 30, unexplained
+    unused entry: twice in d.py is allowed 11, unexplained
+    3 rises, 3 unexplained.
+    """
+
+  with_tool(() => {
+    earlier = baseline_of("old", [
+      ("c.py", branching("gone", 14)),
+      ("d.py", branching("twice", 12)),
+      ("mail.py", send),
+    ])
+
+    current = baseline_of("new", [
+      ("b.py", branching("big", 30) + branching("fair", 10)),
+      ("c.py", branching("gone", 13)),
+      ("d.py", branching("twice", 11) + branching("twice", 12)),
+      ("mail.py", branching("send", 1)),
+    ])
+
+    write_file("old.json", earlier)
+    write_file("app/{top_baseline}", current)
+    write_file("app/mail.py", send)
+    expect run_command("audit old.json app") == printed(expected, 1)
+  })
+}
