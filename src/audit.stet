@@ -117,3 +117,24 @@ pub proof fn every_point_is_on_record(
     }
   }
 }
+
+// **Nothing is kept for later.** If an audit passes, each entry either belongs to a function that
+// it judged, or allows no more than the earlier baseline had for a new function or for that name.
+pub proof fn nothing_is_kept_for_later(
+  earlier: Baseline,
+  current: Baseline,
+  functions: [Function],
+  at: Size,
+) {
+  require at < current.functions.size
+  claim if compare(earlier, current, functions) returns audited and audited.passes() {
+    if ratchet.review(current, functions) returns after {
+      entry = current.functions[at]
+      (any verdict in after.verdicts { verdict.ancestor == at })
+        or entry.allowance <= earlier.policy.limit
+        or any was in earlier.functions {
+          was.file == entry.file and was.name == entry.name and was.allowance >= entry.allowance
+        }
+    }
+  }
+}

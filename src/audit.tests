@@ -72,3 +72,32 @@ test "putting the earlier baseline back and granting always passes" (
   audited = compare(earlier, each(granted, updated.tightened), today)
   expect updated.passes() and audited.passes() and audited.rises.size == offenders.size
 }
+
+// The entries that a function could still come and take.
+fn spare(baseline: Baseline, today: [Function]) -> List<baseline.Entry> {
+  verdicts = ratchet.review(baseline, today).verdicts
+  var entries = List<baseline.Entry>()
+  for at, entry in baseline.functions {
+    if not verdicts.any(verdict => verdict.ancestor == at) { entries.push(entry) }
+  }
+
+  entries
+}
+
+test "an audit that passes leaves no more room for later than the earlier baseline did" (
+  entries: List<DrawnEntry>,
+  added: List<DrawnEntry>,
+  limit: Score,
+  drawn: List<Drawn>,
+) {
+  (earlier, current, today) = (saved(entries, limit), saved(entries + added, limit), code(drawn))
+  if not compare(earlier, current, today).passes() { return }
+
+  for entry in spare(current, today).filter(entry => entry.allowance > limit) {
+    room = [earlier, current].map(baseline => spare(baseline, today).count(other => {
+      other.file == entry.file and other.name == entry.name and other.allowance >= entry.allowance
+    }))
+
+    expect room[1] <= room[0]
+  }
+}
