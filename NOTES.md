@@ -1,7 +1,7 @@
 # Notes
 
 ## Open questions about the spec
-None.
+- **Does one of OLD's unused entries that's too low for the highest go on to excuse a lower one?** The ticket says "comparing highest with highest", so here it doesn't: against OLD's 12, unused namesakes of 30 and 11 are both listed. The other reading lists only the 30. The exit code is the same.
 
 ## Rules that must always hold
 1. The points in a function's account add up exactly to its score.
@@ -18,6 +18,7 @@ None.
 12. `update --only` never adds, changes or removes an entry of a file that isn't named.
 13. Naming every file, deleted ones included, saves and prints just what a plain `update` does.
 14. A move that isn't saved keeps its allowance and grants.
+15. Auditing an unchanged baseline finds no rise when code has only been deleted.
 
 ## Other rules
 - Only a `def`'s body is scored. Code outside any function isn't, and an inner function's decorators and defaults count toward the function around it.

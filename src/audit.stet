@@ -1,5 +1,5 @@
 // Finds all that a baseline allows and an earlier one didn't, and whether grants explain it.
-import ./baseline { Baseline, Pattern, Points, Policy }
+import ./baseline { Baseline, Entry, Pattern, Points, Policy }
 import ./grants { Grant, Grants, is_granted }
 import ./ratchet { Function, Verdict }
 
@@ -18,7 +18,11 @@ pub data Rise {
   is_explained: Bool,
 }
 
-pub data Audit { loosenings: List<Loosening>, rises: List<Rise> }
+pub data Audit {
+  loosenings: List<Loosening>,
+  rises: List<Rise>,
+  unused: List<Entry>,  // those that no function has yet, and the earlier baseline doesn't excuse
+}
 
 pub fn compare(earlier: Baseline, current: Baseline, functions: [Function]) -> Audit {
   claim result.loosenings.is_empty() == is_as_strict(earlier.policy, current.policy)
@@ -43,6 +47,24 @@ pub fn compare(earlier: Baseline, current: Baseline, functions: [Function]) -> A
     rise.is_explained == grants.are_all_granted(rise.grants, rise.was, rise.now)
   }
 
+  // **Nothing is kept for later.** If it passes, each entry either belongs to a function that it
+  // judged, or allows no more than the earlier baseline had for a new function, or had to spare
+  // under that name.
+  claim if result.passes() and ratchet.review(earlier, functions) returns before {
+    if ratchet.review(current, functions) returns after {
+      every at, entry in current.functions {
+        is_used(after.verdicts, at)
+          or entry.allowance <= earlier.policy.limit
+          or any k, was in earlier.functions {
+            not is_used(before.verdicts, k) and can_excuse(was, entry)
+          }
+      }
+    }
+  }
+
+  // **Deleting is free.** Against itself, a baseline has no rise, whatever has become of the code.
+  claim if earlier == current { result.count() == 0 }
+
   before = ratchet.review(earlier, functions).verdicts
   after = ratchet.review(current, functions).verdicts
   var rises = List<Rise>()
@@ -50,7 +72,9 @@ pub fn compare(earlier: Baseline, current: Baseline, functions: [Function]) -> A
     if now.allowance > before[i].allowance { rises.push(Rise.of(before[i].allowance, now)) }
   }
 
-  Audit { loosenings: loosenings(earlier.policy, current.policy), rises }
+  limit = earlier.policy.limit
+  unused = unexcused(unused_entries(earlier, before), unused_entries(current, after), limit)
+  Audit { loosenings: loosenings(earlier.policy, current.policy), rises, unused }
 }
 
 spec fn is_as_strict(was: Policy, now: Policy) -> Bool {
@@ -85,12 +109,82 @@ fn loosenings(was: Policy, now: Policy) -> List<Loosening> {
   found
 }
 
-pub fn Audit.unexplained(self) -> Int {
-  @loosenings.size + @rises.count(rise => not rise.is_explained)
+fn unused_entries(baseline: Baseline, verdicts: [Verdict]) -> List<Entry> {
+  claim every at, entry in baseline.functions { is_used(verdicts, at) or result.has(entry) }
+  claim every entry in result {
+    any at, one in baseline.functions { one == entry and not is_used(verdicts, at) }
+  }
+
+  used = Set.of(verdicts.filter_map(verdict => verdict.ancestor))
+  var found = List<Entry>()
+  for at, entry in baseline.functions {
+    if not used.has(at) { found.push(entry) }
+  }
+
+  found
 }
 
+spec fn is_used(verdicts: [Verdict], at: Int) -> Bool {
+  any verdict in verdicts { verdict.ancestor == at }
+}
+
+// The entries of `now` that are above the limit, and that none of `was` excuses. Among those of one
+// file and name, the highest is compared with the highest, the second with the second, and so on.
+fn unexcused(was: [Entry], now: [Entry], limit: Points) -> List<Entry> {
+  claim every entry in result { now.has(entry) and entry.allowance > limit }
+  claim every entry in now {
+    entry.allowance <= limit or result.has(entry) or any one in was { can_excuse(one, entry) }
+  }
+
+  claim if was == now { result.is_empty() }
+
+  (old_positions, new_positions) = (positions(was), positions(now))
+  var found = List<Entry>()
+  for at, entry in now {
+    if entry.allowance <= limit { continue }
+
+    name = (entry.file, entry.name)
+    ahead = new_positions[name].count(
+      k => now[k].allowance > entry.allowance or (now[k].allowance == entry.allowance and k < at)
+    )
+    is_excused = old_positions.get(name) is some(namesakes)
+      and namesakes.count(k => was[k].allowance >= entry.allowance) > ahead
+    if not is_excused { found.push(entry) }
+  }
+
+  found
+}
+
+spec fn can_excuse(was: Entry, now: Entry) -> Bool {
+  was.file == now.file and was.name == now.name and was.allowance >= now.allowance
+}
+
+// Where the entries of each file and name are.
+fn positions(entries: [Entry]) -> Map<(Text, Text), List<Size>> {
+  claim every at, entry in entries {
+    result.get((entry.file, entry.name)) is some(group) and group.has(at)
+  }
+
+  claim every name, group in result {
+    every at in group {
+      at < entries.size and (entries[at].file, entries[at].name) == name
+    }
+  }
+
+  var found = Map<(Text, Text), List<Size>>()
+  for at, entry in entries { found.get_or_insert((entry.file, entry.name), []).push(at) }
+  found
+}
+
+pub fn Audit.count(self) -> Int { @loosenings.size + @rises.size + @unused.size }
+
+pub fn Audit.unexplained(self) -> Int { @count() - @rises.count(rise => rise.is_explained) }
+
 pub fn Audit.passes(self) -> Bool {
-  claim result == (@loosenings.is_empty() and every rise in @rises { rise.is_explained })
+  claim result
+    == (@loosenings.is_empty()
+      and @unused.is_empty()
+      and every rise in @rises { rise.is_explained })
 
   @unexplained() == 0
 }
@@ -114,27 +208,6 @@ pub proof fn every_point_is_on_record(
           }
         }
       }
-    }
-  }
-}
-
-// **Nothing is kept for later.** If an audit passes, each entry either belongs to a function that
-// it judged, or allows no more than the earlier baseline had for a new function or for that name.
-pub proof fn nothing_is_kept_for_later(
-  earlier: Baseline,
-  current: Baseline,
-  functions: [Function],
-  at: Size,
-) {
-  require at < current.functions.size
-  claim if compare(earlier, current, functions) returns audited and audited.passes() {
-    if ratchet.review(current, functions) returns after {
-      entry = current.functions[at]
-      (any verdict in after.verdicts { verdict.ancestor == at })
-        or entry.allowance <= earlier.policy.limit
-        or any was in earlier.functions {
-          was.file == entry.file and was.name == entry.name and was.allowance >= entry.allowance
-        }
     }
   }
 }

@@ -57,7 +57,39 @@ test "an audit agrees with a slow model" (
 
   audited = compare(earlier, current, today)
   expect audited.rises == expected
-  expect audited.passes() == (limits.1 <= limits.0 and expected.all(rise => rise.is_explained))
+  unused = slow_unexcused(spare(earlier, today), spare(current, today), limits.0)
+  expect audited.unused == unused
+  expect audited.passes()
+    == (limits.1 <= limits.0 and unused.is_empty() and expected.all(rise => rise.is_explained))
+}
+
+// From the highest down, each entry uses up the highest that's left of its file and name.
+fn slow_unexcused(was: [Entry], now: [Entry], limit: Points) -> List<Entry> {
+  var left = was.sorted_by(entry => -entry.allowance), listed = List<Int>()
+  for at in List.filled_by(now.size, i => i).sorted_by(i => -now[i].allowance) {
+    found = left.find_where(entry => entry.file == now[at].file and entry.name == now[at].name)
+    excused = if found is some(k) { left.remove(k).allowance } else { 0 }
+    if now[at].allowance > max(limit, excused) { listed.push(at) }
+  }
+
+  listed.sorted().map(at => now[at])
+}
+
+fn unexcused_allowances(was: [Size], now: [Size]) -> List<Int> {
+  baselines = [was, now].map(scores => start(scores.map(points => function("f", points))))
+  compare(baselines[0], baselines[1], []).unused.map(entry => Int(entry.allowance))
+}
+
+test "unused entries of one name are compared highest with highest" {
+  expect unexcused_allowances([5, 9], [8, 2, 5]).is_empty()
+  expect unexcused_allowances([5, 9], [6, 9]) == [6]
+  expect unexcused_allowances([5], [5, 5]) == [5]
+  expect unexcused_allowances([5], [4, 9]) == [4, 9]
+}
+
+test "an entry that's in use doesn't excuse a copy of itself" {
+  today = [function("f", 5)]
+  expect compare(start(today), start([today[0], today[0]]), today).unused == start(today).functions
 }
 
 test "putting the earlier baseline back and granting always passes" (
@@ -74,9 +106,9 @@ test "putting the earlier baseline back and granting always passes" (
 }
 
 // The entries that a function could still come and take.
-fn spare(baseline: Baseline, today: [Function]) -> List<baseline.Entry> {
+fn spare(baseline: Baseline, today: [Function]) -> List<Entry> {
   verdicts = ratchet.review(baseline, today).verdicts
-  var entries = List<baseline.Entry>()
+  var entries = List<Entry>()
   for at, entry in baseline.functions {
     if not verdicts.any(verdict => verdict.ancestor == at) { entries.push(entry) }
   }

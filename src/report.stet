@@ -171,7 +171,11 @@ pub fn rises(audited: Audit) -> Text {
     text.add(grant_lines(rise.grants))
   }
 
-  count = audited.loosenings.size + audited.rises.size
+  for entry in audited.unused {
+    text.add(safe_line("unused entry: {title(entry)} is allowed {entry.allowance}, unexplained"))
+  }
+
+  count = audited.count()
   text + "{count.with_noun("rise", "rises")}, {audited.unexplained().with_commas()} unexplained.\n"
 }
 
