@@ -831,3 +831,40 @@ test "audit lists the unused entries that OLD doesn't excuse, after the function
     expect run_command("audit old.json app") == printed(expected, 1)
   })
 }
+
+test "audit lists a file that's now in a virtual environment, after the exclusions" with scenarios {
+  expected = """
+    now excluded: legacy/
+    now skipped: p/a.py
+    2 rises, 2 unexplained.
+    """
+
+  with_tool(() => {
+    earlier = baseline_of("old", [
+      ("legacy/old.py", label),
+      ("mail.py", send),
+      ("p/a.py", branching("f", 1) + branching("h", 2)),
+      ("p/gone.py", branching("gone", 3)),
+    ])
+
+    write_file("old.json", earlier)
+    write_file("app/{top_baseline}", earlier.replace(`"exclude":[]`, `"exclude":["legacy/"]`))
+    write_file("app/legacy/old.py", label)
+    write_file("app/mail.py", send)
+    write_file("app/p/a.py", branching("f", 30) + branching("h", 2))
+    write_file("app/p/vendored.py", branching("other", 1))
+    write_file("app/p/pyvenv.cfg", "")
+    expect run_command("audit old.json app") == printed(expected, 1)
+  })
+}
+
+test "audit passes deleted code, and a virtual environment that was never read" with scenarios {
+  with_tool(() => {
+    saved = baseline_of("old", [("b.py", branching("big", 30)), ("mail.py", send)])
+    for name in ["old.json", "app/complexity-baseline.json"] { write_file(name, saved) }
+    write_file("app/mail.py", send)
+    write_file("app/env/pyvenv.cfg", "")
+    write_file("app/env/vendored.py", label)
+    expect run_command("audit old.json app") == printed("0 rises, 0 unexplained.")
+  })
+}
