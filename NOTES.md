@@ -2,6 +2,7 @@
 
 ## Open questions about the spec
 - **Does one of OLD's unused entries that's too low for the highest go on to excuse a lower one?** The ticket says "comparing highest with highest", so here it doesn't: against OLD's 12, unused namesakes of 30 and 11 are both listed. The other reading lists only the 30. The exit code is the same.
+- **May `audit` look behind a symbolic link that leaves the project?** It would have to be allowed to read anything on the machine, which the ticket doesn't ask for. So it takes OLD's files behind such a link to be still there, and lists them as `now skipped` even if they're gone.
 
 ## Rules that must always hold
 1. The points in a function's account add up exactly to its score.
@@ -45,3 +46,4 @@
 - Points that are paid back by hand stop counting at once, and leave the file at the next `grant`, or the next `update` that saves that entry.
 - `audit` compares exclusions as text, and counts a repeated one once. A higher limit is also a rise for each function that neither baseline has.
 - A grant that's already in OLD can explain a rise, as when an older baseline is put back, since `audit` prints it for the reader to judge.
+- A file isn't `now skipped` if today's policy excludes it, or if it's a link inside the project that leads to no file.

@@ -87,16 +87,19 @@ $ ratchet audit main.json
 limit raised from 10 to 12
 floor raised from 0 to 3
 now excluded: legacy/
+now skipped: p/a.py
 cart.py:1: total is allowed 5, up from 4
   from 4 to 5: Free items
 cart.py:9: tax is allowed 3, up from 1, unexplained
 unused entry: big in b.py is allowed 30, unexplained
-6 rises, 5 unexplained.
+7 rises, 6 unexplained.
 ```
 
 It reads the code that `check` reads, and pairs it with each of the two baselines. A rise is a function that's allowed more now than OLD allows it, where a new function has that baseline's limit. It's explained if the function's grants cover every point of it, and it's listed with those that end above OLD's allowance. A higher limit, a higher floor and a new exclusion are always unexplained. Offenders don't affect an audit.
 
 An entry is unused if none of today's functions pairs with it. A function could come and take it later, so one that allows more than OLD's limit is an unexplained rise, whatever its grants. It's excused if OLD has an unused entry of that file and name that allows at least as much. Each of OLD's excuses only one, comparing highest with highest. `update` clears unused entries.
+
+A file is `now skipped` if OLD has an unused entry for it, and it's still there and isn't excluded, but a pyvenv.cfg or a symbolic link keeps it from being read. That's an unexplained rise too. The tool can't look behind a link that leaves the project, so it takes the file to be there, and may note on standard error that the link was denied. Code that's moved into a skipped place, such as a hidden folder or a virtual environment, looks deleted, and `audit` doesn't report it.
 
 A function that was renamed and rewritten in steps may count as new against OLD, though `update` followed each step. It then has OLD's limit, and an allowance above that can show as an unexplained rise. The way out is to put OLD back as the baseline, and grant what `check` then reports. That includes any other grants made since OLD, so list those first.
 
@@ -184,11 +187,12 @@ Proved of grants:
 
 Proved of audits:
 - An audit finds each function that's allowed more than OLD allows it, with those of its grants that end above that, and finds no other. It calls a rise explained exactly when those grants cover every point.
-- `audit` exits with 0 exactly when every rise is explained, neither the limit nor the floor is higher, OLD has every exclusion, and it lists no unused entry.
+- `audit` exits with 0 exactly when every rise is explained, neither the limit nor the floor is higher, OLD has every exclusion, and it lists no skipped file and no unused entry.
 - If an audit passes, no unused entry allows more than OLD's limit, unless OLD has an unused one of that file and name that allows as much.
-- A baseline that's audited against itself has no rise, whatever has become of the code.
+- Of the files that are found behind a pyvenv.cfg or a link, it lists just those for which OLD has an unused entry. Finding them is only tested.
+- If none is found, a baseline that's audited against itself has no rise, whatever has become of the code.
 - If a check and an audit both pass, every point that a function scores above what OLD allows it is covered by a grant that the audit lists for that function.
-- These rules cover only the functions that `check` reads today. An audit doesn't report code that's newly skipped because it's hidden, linked or in a folder with a pyvenv.cfg.
+- The rules on scores cover only the functions that `check` reads today.
 
 Only tested:
 - The Python that reads the code, and that scores follow the tables above. So is the part of "comments never count" which says that they change nothing but line numbers. These are tried on drawn mixtures of all the constructs.

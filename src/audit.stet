@@ -20,11 +20,18 @@ pub data Rise {
 
 pub data Audit {
   loosenings: List<Loosening>,
+  skipped: List<Text>,  // the files whose functions look deleted, and are only no longer read
   rises: List<Rise>,
   unused: List<Entry>,  // those that no function has yet, and the earlier baseline doesn't excuse
 }
 
-pub fn compare(earlier: Baseline, current: Baseline, functions: [Function]) -> Audit {
+// `unread` are the files that are still there, but behind a pyvenv.cfg or a symbolic link.
+pub fn compare(
+  earlier: Baseline,
+  current: Baseline,
+  functions: [Function],
+  unread: Set<Text>,
+) -> Audit {
   claim result.loosenings.is_empty() == is_as_strict(earlier.policy, current.policy)
 
   // **Every rise is listed,** with the grants that bear on it, and nothing else is.
@@ -62,8 +69,19 @@ pub fn compare(earlier: Baseline, current: Baseline, functions: [Function]) -> A
     }
   }
 
-  // **Deleting is free.** Against itself, a baseline has no rise, whatever has become of the code.
-  claim if earlier == current { result.count() == 0 }
+  // **Nothing drops out of sight.** A file is listed just if it's unread, and one of its earlier
+  // entries has lost its function.
+  claim if ratchet.review(earlier, functions) returns before {
+    every file: Text {
+      result.skipped.has(file)
+        == (unread.has(file) and any at, entry in earlier.functions {
+          entry.file == file and not is_used(before.verdicts, at)
+        })
+    }
+  }
+
+  // **Deleting is free.** Against itself, a baseline has no rise unless a file is unread.
+  claim if earlier == current and unread.is_empty() { result.count() == 0 }
 
   before = ratchet.review(earlier, functions).verdicts
   after = ratchet.review(current, functions).verdicts
@@ -72,9 +90,13 @@ pub fn compare(earlier: Baseline, current: Baseline, functions: [Function]) -> A
     if now.allowance > before[i].allowance { rises.push(Rise.of(before[i].allowance, now)) }
   }
 
-  limit = earlier.policy.limit
-  unused = unexcused(unused_entries(earlier, before), unused_entries(current, after), limit)
-  Audit { loosenings: loosenings(earlier.policy, current.policy), rises, unused }
+  spare = unused_entries(earlier, before)
+  Audit {
+    loosenings: loosenings(earlier.policy, current.policy),
+    skipped: Set.of(spare.map(entry => entry.file)).keys().filter(file => unread.has(file)),
+    rises,
+    unused: unexcused(spare, unused_entries(current, after), earlier.policy.limit),
+  }
 }
 
 spec fn is_as_strict(was: Policy, now: Policy) -> Bool {
@@ -176,13 +198,16 @@ fn positions(entries: [Entry]) -> Map<(Text, Text), List<Size>> {
   found
 }
 
-pub fn Audit.count(self) -> Int { @loosenings.size + @rises.size + @unused.size }
+pub fn Audit.count(self) -> Int {
+  @loosenings.size + @skipped.size + @rises.size + @unused.size
+}
 
 pub fn Audit.unexplained(self) -> Int { @count() - @rises.count(rise => rise.is_explained) }
 
 pub fn Audit.passes(self) -> Bool {
   claim result
     == (@loosenings.is_empty()
+      and @skipped.is_empty()
       and @unused.is_empty()
       and every rise in @rises { rise.is_explained })
 
@@ -195,12 +220,13 @@ pub proof fn every_point_is_on_record(
   earlier: Baseline,
   current: Baseline,
   functions: [Function],
+  unread: Set<Text>,
   at: Size,
   point: Int,
 ) {
   require at < functions.size
   claim if ratchet.review(current, functions) returns checked and checked.passes() {
-    if compare(earlier, current, functions) returns audited and audited.passes() {
+    if compare(earlier, current, functions, unread) returns audited and audited.passes() {
       if ratchet.review(earlier, functions) returns before {
         if before.verdicts[at].allowance < point <= functions[at].score() {
           any rise in audited.rises {

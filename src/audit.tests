@@ -7,13 +7,13 @@ fn with_policy(limit: Points, floor: Points, exclude: List<Pattern>) -> Baseline
 
 test "only a looser policy is listed, in order, and an exclusion only once" {
   (strict, loose) = (with_policy(5, 0, ["b/"]), with_policy(6, 1, ["c/", "b/", "a/", "c/"]))
-  expect compare(strict, loose, []).loosenings
+  expect compare(strict, loose, [], Set()).loosenings
     == [:limit(5, 6), :floor(0, 1), :exclusion("c/"), :exclusion("a/")]
-  expect compare(each(strict, loose), strict, []).passes()
+  expect compare(each(strict, loose), strict, [], Set()).passes()
 }
 
 fn spans(earlier: Baseline, current: Baseline, today: [Function]) -> List<(Int, Int)> {
-  compare(earlier, current, today).rises.map(rise => (Int(rise.was), Int(rise.now)))
+  compare(earlier, current, today, Set()).rises.map(rise => (Int(rise.was), Int(rise.now)))
 }
 
 test "a function that a baseline lacks has that baseline's limit" {
@@ -55,7 +55,7 @@ test "an audit agrees with a slow model" (
     expected.push(Rise { function: today[i], was, now, grants: held, is_explained })
   }
 
-  audited = compare(earlier, current, today)
+  audited = compare(earlier, current, today, Set())
   expect audited.rises == expected
   unused = slow_unexcused(spare(earlier, today), spare(current, today), limits.0)
   expect audited.unused == unused
@@ -77,7 +77,7 @@ fn slow_unexcused(was: [Entry], now: [Entry], limit: Points) -> List<Entry> {
 
 fn unexcused_allowances(was: [Size], now: [Size]) -> List<Int> {
   baselines = [was, now].map(scores => start(scores.map(points => function("f", points))))
-  compare(baselines[0], baselines[1], []).unused.map(entry => Int(entry.allowance))
+  compare(baselines[0], baselines[1], [], Set()).unused.map(entry => Int(entry.allowance))
 }
 
 test "unused entries of one name are compared highest with highest" {
@@ -89,7 +89,8 @@ test "unused entries of one name are compared highest with highest" {
 
 test "an entry that's in use doesn't excuse a copy of itself" {
   today = [function("f", 5)]
-  expect compare(start(today), start([today[0], today[0]]), today).unused == start(today).functions
+  expect compare(start(today), start([today[0], today[0]]), today, Set()).unused
+    == start(today).functions
 }
 
 test "putting the earlier baseline back and granting always passes" (
@@ -101,7 +102,7 @@ test "putting the earlier baseline back and granting always passes" (
   offenders = ratchet.review(earlier, today).verdicts.filter(verdict => verdict.offends())
   granted = granting.grant(earlier, today, offenders.map(one => one.function.place()), "Why").next
   updated = ratchet.review(granted, today)
-  audited = compare(earlier, each(granted, updated.tightened), today)
+  audited = compare(earlier, each(granted, updated.tightened), today, Set())
   expect updated.passes() and audited.passes() and audited.rises.size == offenders.size
 }
 
@@ -123,7 +124,7 @@ test "an audit that passes leaves no more room for later than the earlier baseli
   drawn: List<Drawn>,
 ) {
   (earlier, current, today) = (saved(entries, limit), saved(entries + added, limit), code(drawn))
-  if not compare(earlier, current, today).passes() { return }
+  if not compare(earlier, current, today, Set()).passes() { return }
 
   for entry in spare(current, today).filter(entry => entry.allowance > limit) {
     room = [earlier, current].map(baseline => spare(baseline, today).count(other => {
@@ -132,4 +133,13 @@ test "an audit that passes leaves no more room for later than the earlier baseli
 
     expect room[1] <= room[0]
   }
+}
+
+test "an unread file is listed once, in the earlier order, unless its functions are all elsewhere" {
+  files = ["z.py", "moved.py", "a.py", "z.py", "deleted.py"]
+  earlier = start(files.map(file => function(file, 1, file: file, family: file)))
+  today = [function("moved.py", 1, file: "b.py", family: "moved.py")]
+  audited =
+    compare(earlier, each(earlier, start(today)), today, Set.of(["a.py", "moved.py", "z.py"]))
+  expect audited.skipped == ["z.py", "a.py"] and audited.unexplained() == 2
 }

@@ -39,6 +39,9 @@ pub fn Entry.of(function: Identity, allowance: Points, held: Grants = []) -> Ent
 
 pub fn Entry.identity(self) -> Identity { Identity { file: @file, name: @name, shape: @shape } }
 
+// The files that have entries, each once.
+pub fn Baseline.files(self) -> List<Text> { Set.of(@functions.map(entry => entry.file)).keys() }
+
 pub fn Baseline.decode(saved: [u8]) -> Baseline { json.decode_saved<Baseline>(saved) }
 
 pub fn Baseline.encode(self) -> Text {

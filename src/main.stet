@@ -234,10 +234,11 @@ fn list_grants(folder: Path) -> u8 {
 fn audit_against(old_path: Path, folder: Path) -> u8 {
   claim never uses files except [files.read]
   claim if succeeds {
-    any audit.compare(earlier, current, functions) returned audited {
+    any audit.compare(earlier, current, functions, unread) returned audited {
       read_baseline(old_path) returned earlier
         and read_baseline(baseline_path(folder)) returned current
         and sources.read_project(folder, current.policy.exclude) returned functions
+        and sources.skipped_files(folder, current.policy.exclude, earlier.files()) returned unread
         and report.rises(audited) called
         and (result == 0) == audited.passes()
     }
@@ -245,7 +246,9 @@ fn audit_against(old_path: Path, folder: Path) -> u8 {
 
   earlier = read_baseline(old_path)
   current = read_baseline(baseline_path(folder))
-  audited = audit.compare(earlier, current, sources.read_project(folder, current.policy.exclude))
+  functions = sources.read_project(folder, current.policy.exclude)
+  unread = sources.skipped_files(folder, current.policy.exclude, earlier.files())
+  audited = audit.compare(earlier, current, functions, unread)
   io.write_stdout(report.rises(audited))
   if audited.passes() { passed } else { has_unexplained_rises }
 }

@@ -165,6 +165,7 @@ fn policy_change(loosening: Loosening) -> Text {
 
 pub fn rises(audited: Audit) -> Text {
   var text = audited.loosenings.map(loosening => safe_line(policy_change(loosening))).join("")
+  for file in audited.skipped { text.add(safe_line("now skipped: {file}")) }
   for rise in audited.rises {
     warning = if rise.is_explained { "" } else { ", unexplained" }
     text.add(safe_line("{allowance_heading(rise.function, rise.now)}, up from {rise.was}{warning}"))

@@ -74,17 +74,57 @@ pub fn file_names(folder: Path, exclude: [Pattern]) -> List<Text> {
   python_files(folder, exclude).map(file => file.name)
 }
 
+// Those of these files that are there, and would be read but for a pyvenv.cfg or a symbolic link.
+pub fn skipped_files(folder: Path, exclude: [Pattern], names: [Text]) -> Set<Text> {
+  patterns = parse_patterns(exclude)
+  Set.of(names.filter(name => {
+    // A baseline that's edited by hand can have any name, even one outside the project.
+    path = folder.inside(name) else return false
+    parents = folders_above(name)
+    is_source_name(name, patterns)
+      and not parents.any(parent => is_skipped(parent, true, patterns))
+      and may_be_file(path)
+      and (parents.any(parent => is_link(folder, parent) or is_virtual_environment(folder, parent))
+        or is_link(folder, name))
+  }))
+}
+
+// For a/b/c.py, these are a and a/b.
+fn folders_above(name: Str) -> List<Text> {
+  var folders = List<Text>()
+  for at, byte in name.bytes {
+    if byte == '/' { folders.push(name[..at]) }
+  }
+
+  folders
+}
+
+// This program can't look behind a link that leaves the project. It takes the file to be there, or
+// such a link would hide code from an audit. `:invalid` is for links that go round in a circle.
+fn may_be_file(path: Path) -> Bool {
+  found = io.stat(path) catch e {
+    if e.reason is not :denied | :invalid { fail e }
+    return e.reason is :denied
+  }
+
+  found is some(stat) and stat.kind is :file
+}
+
+fn parse_patterns(exclude: [Pattern]) -> List<glob.GitPattern> {
+  exclude.map(text => glob.GitPattern.parse(text) else panic("a Pattern always parses"))
+}
+
 fn python_files(folder: Path, exclude: [Pattern]) -> List<io.WalkEntry> {
-  patterns = exclude.map(text => glob.GitPattern.parse(text) else panic("a Pattern always parses"))
+  patterns = parse_patterns(exclude)
   entries = io.walk(folder, below => {
     not is_skipped(below, true, patterns) and not is_virtual_environment(folder, below)
   })
 
-  entries.filter(entry => {
-    entry.stat.kind is :file
-      and entry.name.ends_with(".py")
-      and not is_skipped(entry.name, false, patterns)
-  })
+  entries.filter(entry => entry.stat.kind is :file and is_source_name(entry.name, patterns))
+}
+
+fn is_source_name(name: Str, patterns: [glob.GitPattern]) -> Bool {
+  name.ends_with(".py") and not is_skipped(name, false, patterns)
 }
 
 fn is_skipped(name: Str, is_folder: Bool, patterns: [glob.GitPattern]) -> Bool {
@@ -94,4 +134,9 @@ fn is_skipped(name: Str, is_folder: Bool, patterns: [glob.GitPattern]) -> Bool {
 
 fn is_virtual_environment(folder: Path, below: Str) -> Bool {
   io.exists(folder.inside("{below}/pyvenv.cfg") else panic("a walk stays inside its folder"))
+}
+
+fn is_link(folder: Path, below: Str) -> Bool {
+  path = folder.inside(below) else panic("the name is inside its folder")
+  io.stat_no_follow(path) is some(stat) and stat.kind is :link
 }

@@ -33,6 +33,23 @@ test "a file that only looks like one to skip is read" {
   expect functions.map(function => function.identity.file) == [name]
 }
 
+test "a file counts as skipped only if it's there, and nothing else keeps it from being read" {
+  present: List<Text> = [
+    "a.py", "env/a.py", "env/a.txt", "env/a_pb2.py", "env/build/a.py", "env/.b/a.py",
+  ]
+  for name in present + ["pyvenv.cfg", "env/pyvenv.cfg"] { append("app/{name}", "") }
+  absent: List<Text> = ["env/gone.py", "env/a.py/b.py", "", "/a.py", "../app/env/a.py", "env//a.py"]
+  expect skipped_files("app", ["build/", "*_pb2.py"], present + absent).keys() == ["env/a.py"]
+}
+
+test "whatever the disk does, a skipped file isn't taken for a deleted one" {
+  for name in ["a.py", "pyvenv.cfg"] { append("app/env/{name}", "") }
+  simulate(() => {
+    found = skipped_files("app", [], ["env/a.py"]) catch io.Error(_) { return }
+    expect found.has("env/a.py")
+  })
+}
+
 type Home = top | module | class
 data Move { body: Body, from: Home, to: Home, is_renamed: Bool }
 type Moves = List<Move> where it.size <= 8

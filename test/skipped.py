@@ -45,7 +45,7 @@ for environment, link in itertools.product([None, "p", "p/q"], [None, *links]):
         path = APP / name
         path.rename(target)
         path.symlink_to(target.resolve() if is_absolute else os.path.relpath(target, path.parent))
-        stays_inside = target.parent == APP and not is_absolute
+        stays_inside = target.parent == APP
 
     is_missed = run("check")[0] == 0
     assert run("audit ../old.json") == (SKIPPED if is_missed else PASSED), (environment, link)
