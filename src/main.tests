@@ -868,3 +868,21 @@ test "audit passes deleted code, and a virtual environment that was never read" 
     expect run_command("audit old.json app") == printed("0 rises, 0 unexplained.")
   })
 }
+
+test "an overloaded function that's rewritten as a stub is removed keeps its allowance"
+    with scenarios {
+  expected = """
+    0 offenders among 3 functions.
+    Updated the baseline:
+      lowered  f in a.py from 2 to 1
+      dropped  f in a.py
+    """
+
+  stub = "@overload\ndef f(x: int): ...\n"
+  before = "def f(x):\n    for one in x:\n        g(one)\n    while x:\n        del x[0]\n"
+  with_tool(() => {
+    _ = baseline_of("app", [("a.py", stub.repeat(3) + before)])
+    write_file("app/a.py", stub.repeat(2) + "def f(x):\n    return x.value if x else None\n")
+    expect run_command("update app") == printed(expected)
+  })
+}
