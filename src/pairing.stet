@@ -77,6 +77,17 @@ pub fn pair(before: [Identity], after: [Identity]) -> Pairs {
     }
   }
 
+  // **A stub is a last resort.** Among one file's functions of one name, if an old and a new one
+  // are both stubs, or both aren't, then at least one of them has a partner of its own kind there.
+  claim every i, was in before {
+    every j, now in after {
+      if are_peers(was, now) {
+        (result.heirs[i] is some(heir) and are_peers(was, after[heir]))
+          or (result.ancestors[j] is some(ancestor) and are_peers(before[ancestor], now))
+      }
+    }
+  }
+
   var pairs = pair_unique_names(before, after)
   for done, round in Round.all {
     invariant is_fair(before, after, pairs)
@@ -92,6 +103,10 @@ pub fn pair(before: [Identity], after: [Identity]) -> Pairs {
   }
 
   pairs
+}
+
+spec fn are_peers(was: Identity, now: Identity) -> Bool {
+  was.file == now.file and was.name == now.name and was.shape.is_stub() == now.shape.is_stub()
 }
 
 // README.md's order of preference, as a number. It's 0 for two that don't match at all.

@@ -24,6 +24,11 @@ pub fn Shape.of(structure: Str) -> Shape {
   Shape { digest: fnv.hash_64(structure).be_bytes(), sketch }
 }
 
+// A body that's only `...` has no words in its structure.
+const stub_digest: [u8; 8] = Shape.of("").digest
+
+pub fn Shape.is_stub(self) -> Bool { @digest == stub_digest }
+
 // Hashes each run of neighboring words. A phrase gets a new hash each time it recurs, so that ten
 // copies of a statement don't look like one.
 fn phrases(structure: Str) -> List<u64> {

@@ -153,3 +153,15 @@ test "on drawn Python, 19 estimates of likeness in 20 are within 10 points" {
   expect errors.count(error => error.abs() > 10) <= errors.size / 20
   expect errors.sum().abs() <= errors.size  // On average, it's out by at most one point.
 }
+
+test "a stub has the structure of a body that's only an ellipsis" {
+  (body, is_stub) = each(
+    ("...", true),
+    ("'Help.'", true),
+    ("'Help.'; ...", true),
+    ("pass", false),
+    ("return ...", false),
+  )
+  expect Shape.of(Syntax.outlines("@overload\ndef f(x: int = 1): {body}")[0].structure).is_stub()
+    == is_stub
+}
