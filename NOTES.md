@@ -38,7 +38,7 @@
 - By default even a rise from 0 to 1 offends. Only a floor gives a simple function room to grow.
 - If a body is renamed and its old name is reused, as by a thin wrapper, the wrapper inherits, and the body counts as new.
 - A name is enough to follow a function to another file. So if one `main` is deleted and an unrelated one is added before the next update, the new one inherits.
-- Functions of one name in one file are told apart only by their bodies, and not by decorators. If code moves from a property's getter to its setter, the allowance goes with it. An overloaded function that's wholly rewritten as one of its stubs is removed can get that stub's allowance.
+- Functions of one name in one file are told apart only by their bodies, and not by decorators. If code moves from a property's getter to its setter, the allowance goes with it.
 - `grant` saves an offender under today's file, name and structure, and leaves the other entries where they are. The exception is a twin of the same name that's earlier in the same file, which is saved too, with the allowance that it has, since it would otherwise take the grant.
 - A place is compared as text, so `./cart.py:1` isn't `cart.py:1`, and every wrong one is named. If `check` replaces characters in a file's name, either spelling will do, and the printed one stands for every offender that's printed that way.
 - A reason is saved as it's given, and one `grant` has one reason: if `--reason` is repeated, the last counts. A line break is any of Unicode's, and other control characters are replaced when it's printed.

@@ -140,12 +140,16 @@ So both comprehensions in `[x for x in a if any(y for y in x)]` are at depth 0, 
 
 ## Pairing
 A function takes the allowance of the first of these that the baseline still has unpaired:
-1. The same name in the same file, preferring the same structure and then the most alike.
+1. The same name in the same file, preferring the same structure and then the most alike. A stub and a non-stub pair only when neither has another partner left there.
 2. Exactly the same structure, preferring the same name and then the same file.
 3. The same name in another file, preferring the most alike.
 4. A structure that's at least 50% alike, preferring the most alike.
 
-A name includes the classes and functions around it, as in `Cart.total`. Structure is the body's syntax tree without names, literals or docstrings. Likeness is estimated from a fingerprint, usually to within 10 percentage points. So a function that's renamed and edited at once may count as new, and for a short one, adding an `if` is enough. To avoid that, run `update` between the two.
+A name includes the classes and functions around it, as in `Cart.total`. Structure is the body's syntax tree without names, literals or docstrings. A stub has the structure of a body that's only `...`, which a lone docstring has too, and `pass` doesn't. Likeness is estimated from a fingerprint, usually to within 10 percentage points. So a function that's renamed and edited at once may count as new, and for a short one, adding an `if` is enough. To avoid that, run `update` between the two.
+
+Pairing can't tell what's related from what only looks it:
+- If a function is deleted, an unrelated one of the same name, such as another `main`, can take its allowance and its grants. That can also show as a rise in an audit, even if `update` dropped the old entry in between, since OLD still has it.
+- If a function is moved and edited, an unrelated twin, with exactly its old structure, can take its entry and leave it counted as new.
 
 ## What's proved, and what isn't
 The proofs start from what Python reports of each function and from its fingerprint, and they cover the runs that finish. They stop at the values that are handed over to be printed or saved.
@@ -160,6 +164,7 @@ Proved of pairing:
 - A function that's only moved or renamed keeps its own allowance, if nothing else could be taken for it. That leaves out two cases: its old or new name belongs to another function in that file, or a twin of it hasn't stayed put. A twin has exactly the same structure. A function has stayed put if it has kept its file and its name, and that file defines the name only once.
 - So does one that keeps its name, wherever it goes and however much it's edited. That leaves out the case where another function has its name, or its old or new structure, and hasn't stayed put.
 - In every case, pairing follows the order above. An old and a new function that match are only kept apart if one of them has a partner that's at least as close, and two that don't match are never paired.
+- Among one file's functions of one name, if an old and a new one are both stubs, or both aren't, at least one of them is paired with its own kind there.
 - No old function passes its allowance to two.
 
 Proved of the baseline:
@@ -196,7 +201,7 @@ Proved of audits:
 
 Only tested:
 - The Python that reads the code, and that scores follow the tables above. So is the part of "comments never count" which says that they change nothing but line numbers. These are tried on drawn mixtures of all the constructs.
-- That moving or renaming a function leaves its fingerprint as it was, that twins have the same score, that fingerprints stay as they were saved, and how well they estimate likeness. "The same structure" means the same 64-bit hash of it.
+- That moving or renaming a function leaves its fingerprint as it was, that twins have the same score, which bodies are stubs, that fingerprints stay as they were saved, and how well they estimate likeness. "The same structure" means the same 64-bit hash of it.
 - Who wins a tie in pairing, which is compared with a slow model, and that pairing always finishes.
 - That a grant drops no entry, and that its own check (below) never stops it. These are tried on drawn projects that are full of twins and ties.
 - Which names `update --only` accepts, and that it leaves out no file that you name.

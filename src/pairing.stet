@@ -16,16 +16,18 @@ pub fn Identity.full_name(self) -> (Text, Text) { (@file, @name) }
 type Resemblance = any_shape | alike | exact
 
 // Each round pairs what the earlier ones left. A file can define a name several times, as for a
-// property's getter and setter, and the first two rounds sort those out. A name in another file
-// counts for less than an exact structure, since one `main` may have nothing to do with the next.
-table Round          | same_file: Bool | same_name: Bool | resemblance: Resemblance {
-  unchanged          | true            | true            | :exact
-  edited             | true            | true            | :any_shape
-  moved              | false           | true            | :exact
-  renamed            | true            | false           | :exact
-  moved_and_renamed  | false           | false           | :exact
-  moved_and_edited   | false           | true            | :any_shape
-  renamed_and_edited | false           | false           | :alike
+// property's getter and setter or a function's overloads, and the first three rounds sort those
+// out. Two are of the same kind if both are stubs, or neither is. A name in another file counts for
+// less than an exact structure, since one `main` may have nothing to do with the next.
+table Round          | same_file: Bool | same_name: Bool | same_kind: Bool | resemblance: Resemblance {
+  unchanged          | true            | true            | false           | :exact
+  edited             | true            | true            | true            | :any_shape
+  filled_or_emptied  | true            | true            | false           | :any_shape
+  moved              | false           | true            | false           | :exact
+  renamed            | true            | false           | false           | :exact
+  moved_and_renamed  | false           | false           | false           | :exact
+  moved_and_edited   | false           | true            | false           | :any_shape
+  renamed_and_edited | false           | false           | false           | :alike
 }
 
 pub fn pair(before: [Identity], after: [Identity]) -> Pairs {
@@ -93,13 +95,13 @@ pub fn pair(before: [Identity], after: [Identity]) -> Pairs {
     invariant is_fair(before, after, pairs)
 
     // Each round uses up another thousand of the closeness scale, from the top.
-    invariant unpaired_are_below(8000 - 1000 * done, before, after, pairs)
+    invariant unpaired_are_below(9000 - 1000 * done, before, after, pairs)
 
     pair_round(round, before, after, edit pairs)
   }
 
   prove if before == after {
-    every j in 0..after.size { closeness(before[j], after[j]) == 7000 }
+    every j in 0..after.size { closeness(before[j], after[j]) == 8000 }
   }
 
   pairs
@@ -117,7 +119,8 @@ spec fn closeness(was: Identity, now: Identity) -> Int {
   percent = likeness(was.shape, now.shape)
 
   if same_file and same_name {
-    return if same_structure { 7000 } else { 6000 + percent }
+    same_kind = was.shape.is_stub() == now.shape.is_stub()
+    return if same_structure { 8000 } else if same_kind { 7000 + percent } else { 6000 + percent }
   }
 
   if same_structure {
@@ -227,12 +230,13 @@ data Candidate { at: Size, shape: Shape }
 
 // Functions that have in common all that a round asks for.
 data Group { before: List<Candidate> = [], after: List<Candidate> = [] }
-data GroupKey { file: Text?, name: Text?, digest: [u8; 8]? }
+data GroupKey { file: Text?, name: Text?, is_stub: Bool?, digest: [u8; 8]? }
 
 fn Round.key(self, function: Identity) -> GroupKey {
   GroupKey {
     file: if @same_file { function.file } else { none },
     name: if @same_name { function.name } else { none },
+    is_stub: if @same_kind { function.shape.is_stub() } else { none },
     digest: if @resemblance is :exact { function.shape.digest } else { none },
   }
 }

@@ -24,6 +24,16 @@ test "functions of one name are told apart by their shapes" {
   expect ancestors(before, [function("a", "f", 8), function("a", "f", each(0, 1))]) == [1, 0]
 }
 
+fn stub(file: Str, name: Str) -> Identity { Identity { file, name, shape: Shape.of("") } }
+
+test "a stub and a non-stub pair only when neither has another partner in that file" {
+  (empty, was, now) = (stub("a", "f"), function("a", "f", 0), function("a", "f", 8))
+  expect ancestors([empty, was], [now]) == [1]
+  expect ancestors([was], [empty, now]) == [none, 0]
+  expect ancestors([empty, empty, function("b", "f", 8)], [empty, now]) == [0, 1]
+  expect ancestors([empty, was], [empty, empty, function("b", "f", 0)]) == [0, 1, none]
+}
+
 test "a renamed function has to be at least half alike" {
   file = each("a", "b")
   expect ancestors([function("a", "f", 0)], [function(file, "g", 4)]) == [0]
@@ -50,10 +60,15 @@ test "of two exact copies, only one inherits" {
     == [0, none]
 }
 
-data Drawn { file: Few, name: Few, version: Version }
+data Drawn { file: Few, name: Few, version: Version, kind: Few }
+
+fn Drawn.is_stub(self) -> Bool { @kind == 2 }
 
 fn identities(drawn: [Drawn]) -> List<Identity> {
-  drawn.map(one => function("{one.file}.py", "f{one.name}", one.version))
+  drawn.map(one => {
+    (file, name) = ("{one.file}.py", "f{one.name}")
+    if one.is_stub() { stub(file, name) } else { function(file, name, one.version) }
+  })
 }
 
 fn slow_percent(one: Shape, other: Shape) -> Int {
@@ -73,7 +88,16 @@ fn slow_ancestors(before: [Identity], after: [Identity]) -> List<Size?> {
       (file, name) = (was.file == now.file, was.name == now.name)
       (exact, percent) = (was.shape == now.shape, slow_percent(was.shape, now.shape))
       alike = percent >= 50
-      reasons = [file and name, name and exact, file and exact, exact, name, alike]
+      kind = (was.shape == Shape.of("")) == (now.shape == Shape.of(""))
+      reasons = [
+        file and name and kind,
+        file and name,
+        name and exact,
+        file and exact,
+        exact,
+        name,
+        alike,
+      ]
       if reasons.find(true) is some(rank) { ranked.push((rank, -percent, new_at, old_at)) }
     }
   }
@@ -114,7 +138,7 @@ fn real_identities(drawn: [(Drawn, Few)], shapes: [List<Shape>], prefix: Str) ->
   drawn.map(((one, family)) => Identity {
     file: "{one.file}.py",
     name: "{prefix}{one.name}",
-    shape: shapes[family][one.version],
+    shape: if one.is_stub() { Shape.of("") } else { shapes[family][one.version] },
   })
 }
 

@@ -28,9 +28,18 @@ pub fn start(functions: [Function], limit: Points = 2) -> Baseline {
 
 pub type Bit = u8 where it <= 1
 pub type Score = u8 where it <= 6
-pub data Drawn { file: Bit, name: Bit, family: Bit, points: Score }
+pub type Family = u8 where it <= 2  // The last is that of stubs.
+pub data Drawn { file: Bit, name: Bit, family: Family, points: Score }
 
 fn Drawn.function(self, line: u32) -> Function {
+  if @family == 2 {
+    return Function {
+      identity: Identity { file: "{@file}.py", name: "f{@name}", shape: Shape.of("") },
+      line,
+      marks: [],
+    }
+  }
+
   function("f{@name}", @points, line, "{@file}.py", "x{@family}")
 }
 

@@ -133,7 +133,12 @@ test "naming every file is a plain update" (
 }
 
 // With a third file, a function can also move between two that aren't named.
-data Project { entries: List<(DrawnEntry, Bool)>, limit: Score, functions: List<(Drawn, Bool)> }
+data Project {
+  entries: List<(DrawnEntry, Bool)>,
+  limit: Score,
+  functions: List<(Drawn, Bool)>,
+  is_doubled: Bool,  // whether each function has a later twin in its file
+}
 
 fn Project.baseline(self) -> Baseline {
   var baseline = saved(@entries.map(one => one.0), @limit)
@@ -150,6 +155,7 @@ fn Project.code(self) -> List<Function> {
     if is_third { today[i].identity.file = "2.py" }
   }
 
+  if @is_doubled { today = today + today }
   today.sorted_by(one => one.identity.file[..])
 }
 

@@ -44,7 +44,7 @@ spec fn unpaired_are_below(bar: Int, before: [Identity], after: [Identity], pair
 }
 
 // Each round makes the pairs whose closeness is in one thousand, which starts here.
-spec fn lowest(round: Round) -> Int { 7000 - 1000 * Int(round) }
+spec fn lowest(round: Round) -> Int { 8000 - 1000 * Int(round) }
 
 spec fn least_percent(round: Round) -> Int {
   if round.resemblance is :alike { 50 } else { 0 }
@@ -208,7 +208,7 @@ proof fn most_alike_are_closest(
   claim are_closest(scope.before, ancestor.at, scope.after, heir.at, pairs)
 
   prove if scope.before == scope.after {
-    closeness(scope.before[heir.at], scope.after[heir.at]) == 7000
+    closeness(scope.before[heir.at], scope.after[heir.at]) == 8000
   }
 }
 
