@@ -533,7 +533,7 @@ test "audit catches a baseline that was made afresh, with a looser policy" with 
 test "audit refuses an old baseline that's missing or damaged" with scenarios {
   with_offenders(() => {
     expect run_command("audit old.json")
-      == refused("old.json is missing, and `ratchet init` makes the first one")
+      == refused("old.json is missing, and OLD has to be a copy of an earlier baseline")
     write_file("old.json", each("", "<<<<<<< HEAD"))
     outcome = run_command("audit old.json")
     expect outcome.exit_code == 2 and outcome.stderr.starts_with("ratchet: old.json is damaged")
