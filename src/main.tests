@@ -189,6 +189,15 @@ test "a missing or damaged baseline isn't taken for an empty one" with scenarios
   })
 }
 
+test "a command only advises init if init makes what's missing" with scenarios {
+  command = each(judging_commands + ["audit nope.json shop"])
+  with_tool(() => {
+    if not run_command(command).stderr.contains("`ratchet init`") { return }
+    expect run_command("init shop").exit_code == 0
+    expect not run_command(command).stderr.contains("is missing")
+  })
+}
+
 test "a policy that makes no sense is refused" with scenarios {
   options = each("--limit=-1", "--floor 11", "--exclude [")
   with_tool(() => {
