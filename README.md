@@ -79,11 +79,11 @@ A grant starts at the allowance before it, or at the limit for a new function, a
 A baseline without grants is saved as it always was. Versions from before `grant` refuse one that has any, so upgrade everywhere first.
 
 ## Auditing
-Run `audit` beside `check`, to catch an allowance that was raised by hand, or a baseline that was deleted and made again:
+Run `audit` beside `check`, to catch an allowance that was raised by hand, or a baseline that was deleted and made again. Take OLD from where your branch and main parted, or an allowance that main has lowered since then would show as your rise:
 
 ```text
-$ git show main:complexity-baseline.json > main.json
-$ ratchet audit main.json
+$ git show "$(git merge-base main HEAD):complexity-baseline.json" > old.json
+$ ratchet audit old.json
 limit raised from 10 to 12
 floor raised from 0 to 3
 now excluded: legacy/

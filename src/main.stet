@@ -55,7 +55,7 @@ Init is cli.Cli { exclude as "--exclude PATTERN" }
 Update is cli.Cli { only as "--only FILE" }
 Request is cli.Cli { at as "--at FILE:LINE", reason as "--reason TEXT" }
 
-type BaselineProblem = missing(Path) | exists(Path) | damaged(Path, json.Error)
+type BaselineProblem = missing(Path) | missing_old(Path) | exists(Path) | damaged(Path, json.Error)
 
 fn project(folder: cli.File?) -> Path {
   if folder is some(named) { named.path() } else { "." }
@@ -244,7 +244,10 @@ fn audit_against(old_path: Path, folder: Path) -> u8 {
     }
   }
 
-  earlier = read_baseline(old_path)
+  earlier = read_baseline(old_path) catch BaselineProblem(:missing(path)) {
+    fail BaselineProblem.missing_old(path)
+  }
+
   current = read_baseline(baseline_path(folder))
   functions = sources.read_project(folder, current.policy.exclude)
   unread = sources.skipped_files(folder, current.policy.exclude, earlier.files())
@@ -294,6 +297,7 @@ fn run(command: Command) -> u8 {
 fn BaselineProblem.message(self) -> Text {
   match self {
     :missing(path) => "{path} is missing, and `ratchet init` makes the first one"
+    :missing_old(path) => "{path} is missing, and OLD has to be a copy of an earlier baseline"
     :exists(path) => "{path} exists, and replacing it could raise its allowances"
     :damaged(path, reason) => "{path} is damaged: {reason}"
   }

@@ -179,9 +179,14 @@ test "init won't replace a baseline" with scenarios {
 
 test "a missing or damaged baseline isn't taken for an empty one" with scenarios {
   command = each(judging_commands)
+  advice = if command.starts_with("audit") {
+    "OLD has to be a copy of an earlier baseline"
+  } else {
+    "`ratchet init` makes the first one"
+  }
+
   with_tool(() => {
-    expect run_command(command)
-      == refused("{baseline_file} is missing, and `ratchet init` makes the first one")
+    expect run_command(command) == refused("{baseline_file} is missing, and {advice}")
     write_file(baseline_file, "<<<<<<< HEAD")
     outcome = run_command(command)
     expect outcome.exit_code == 2 and outcome.stderr.contains("is damaged")
