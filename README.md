@@ -97,7 +97,7 @@ unused entry: big in b.py is allowed 30, unexplained
 
 It reads the code that `check` reads, and pairs it with each of the two baselines. A rise is a function that's allowed more now than OLD allows it, where a new function has that baseline's limit. It's explained if the function's grants cover every point of it, and it's listed with those that end above OLD's allowance. A higher limit, a higher floor and a new exclusion are always unexplained. Offenders don't affect an audit.
 
-An entry is unused if none of today's functions pairs with it. A function could come and take it later, so one that allows more than OLD's limit is an unexplained rise, whatever its grants. It's excused if OLD has an unused entry of that file and name that allows at least as much. Each of OLD's excuses only one, comparing highest with highest. `update` clears unused entries.
+An entry is unused if none of today's functions pairs with it. A function could come and take it later, so one that allows more than OLD's limit is an unexplained rise, whatever its grants. It's excused if OLD has an unused entry of that file and name that allows at least as much. Each of OLD's excuses only one, comparing highest with highest. A plain `update` clears unused entries.
 
 A file is `now skipped` if OLD has an unused entry for it, and it's still there and isn't excluded, but a pyvenv.cfg or a symbolic link keeps it from being read. That's an unexplained rise too. The tool can't look behind a link that leaves the project, so it takes the file to be there, and may note on standard error that the link was denied. Code that's moved into a skipped place, such as a hidden folder or a virtual environment, looks deleted, and `audit` doesn't report it.
 
@@ -147,7 +147,7 @@ A function takes the allowance of the first of these that the baseline still has
 
 A name includes the classes and functions around it, as in `Cart.total`. Structure is the body's syntax tree without names, literals or docstrings. A stub has the structure of a body that's only `...`, which a lone docstring has too, and `pass` doesn't. Likeness is estimated from a fingerprint, usually to within 10 percentage points. So a function that's renamed and edited at once may count as new, and for a short one, adding an `if` is enough. To avoid that, run `update` between the two.
 
-Pairing can't tell what's related from what only looks it:
+Pairing can take an unrelated function for one that has moved:
 - If a function is deleted, an unrelated one of the same name, such as another `main`, can take its allowance and its grants. That can also show as a rise in an audit, even if `update` dropped the old entry in between, since OLD still has it.
 - If a function is moved and edited, an unrelated twin, with exactly its old structure, can take its entry and leave it counted as new.
 
@@ -206,6 +206,7 @@ Only tested:
 - That a grant drops no entry, and that its own check (below) never stops it. These are tried on drawn projects that are full of twins and ties.
 - Which names `update --only` accepts, and that it leaves out no file that you name.
 - That `update --only` keeps entries in order, drops those of functions that are gone, adds no duplicates, and is never stopped by its own check (below).
+- Just when a twin waits, and that it's saved if that alters nothing.
 - Just which unused entries an audit lists, and that each of OLD's excuses only one. These are compared with a slow model.
 - Printing, including that the printed points add up to the printed score, and the order in which rises and grants are listed.
 - Finding the files, reading the options, and the exit codes of runs that don't fail, apart from the 0 of `check` and `audit`.

@@ -101,15 +101,17 @@ pub fn only(files: Set<Text>, baseline: Baseline, review: Review) -> Updated {
   // **Naming every file** is a plain update.
   claim if names_every_file(files, baseline, review) { result == whole(baseline, review) }
 
-  // **Each keeps its own.** A function is now allowed what it was, or what a plain update would
-  // allow it, and holds what's left of its own grants.
+  // **Each keeps its own.** A function that's saved is now allowed what a plain update would allow
+  // it, and any other what it was. Each holds what's left of its own grants.
   claim if ratchet.review(
     result.next,
     review.verdicts.map(verdict => verdict.function),
   ) returns after {
     every i, was in review.verdicts {
       now = after.verdicts[i]
-      (now.allowance == was.allowance or now.allowance == review.tightened.functions[i].allowance)
+      is_saved = result.selection.outcomes[i] is :saved
+      now.allowance
+          == (if is_saved { review.tightened.functions[i].allowance } else { was.allowance })
         and now.grants == grants.left_at(was.grants, now.allowance)
     }
   }
@@ -194,9 +196,6 @@ fn propose(
     invariant outcomes.size == done and is_kept.size == baseline.functions.size
     invariant every i in 0..done { is_due(files, baseline, review, outcomes, i) }
     invariant every twin, _ in waiting { has_waiting_move(outcomes, review, done, twin) }
-    invariant every at, entry in baseline.functions {
-      is_kept[at] == (not files.has(entry.file) or is_still_needed(review, outcomes, at))
-    }
 
     now = verdict.function.identity
     is_named = files.has(now.file)
