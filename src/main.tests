@@ -900,3 +900,130 @@ test "an overloaded function that's rewritten as a stub is removed keeps its all
     expect run_command("update app") == printed(expected)
   })
 }
+
+test "explain gives an inner function an account of its own" with scenarios {
+  source = """
+    class Orders:
+        def ship(self, rows):
+            # if this and that
+            def key(row):
+                return row.rank if row else 0
+            for row in rows:
+                try:
+                    send(row)
+                except KeyError:
+                    if row.late or row.lost and row.paid:
+                        raise
+                    elif row.held:
+                        continue
+            else:
+                return [key(r) for r in rows if r]
+    """
+
+  expected = """
+    orders.py:2: Orders.ship scores 13
+      line 6      +1  for (1)
+      line 9      +2  except at depth 1 (2)
+      line 10     +5  if at depth 2 (3), 'or' (1), 'and' mixed into 'or' (1)
+      line 12     +1  elif (1)
+      line 14     +1  else (1)
+      line 15     +3  comprehension at depth 1 (2), comprehension filter (1)
+    orders.py:4: Orders.ship.key scores 1
+      line 5      +1  conditional expression (1)
+    """
+
+  with_tool(() => {
+    write_file("orders.py", source)
+    expect run_command("explain orders.py") == printed(expected)
+  })
+}
+
+test "a first baseline stays as it is through a second init, two checks and an update that fails"
+    with scenarios {
+  offenders = """
+    billing.py:1: amount scores 5, over its allowance of 4, inherited from total in cart.py
+      line 3      +1  for (1)
+      line 4      +4  if at depth 1 (2), 'or' (1), 'and' mixed into 'or' (1)
+
+    route.py:1: route scores 4, over its allowance of 3 as a new function
+      line 2      +1  if (1)
+      line 3      +1  if (1)
+      line 4      +1  if (1)
+      line 5      +1  if (1)
+
+    2 offenders among 3 functions.
+    """
+
+  with_tool(() => {
+    write_file("app/cart.py", total)
+    write_file("app/mail.py", send)
+    write_file("app/env/pyvenv.cfg", "")
+    for folder in ["build", ".tox", "env"] { write_file("app/{folder}/a.py", "def f(:\n") }
+    expect run_command("init app --limit 3 --floor 1 --exclude build/")
+      == printed("Saved a baseline of 2 functions, with 1 above the limit of 3.")
+    saved = read_file("app/{top_baseline}")
+
+    expect run_command("init app --limit 20 --exclude build/")
+      == refused("app/{top_baseline} exists, and replacing it could raise its allowances")
+
+    write_file("app/cart.py", "")
+    write_file("app/billing.py", "# if a or b:\n{total.replace("total", "amount")}")
+    write_file("app/mail.py", send.replace("post(m)", "post(m or blank)"))
+    expect run_command("check app") == printed("0 offenders among 2 functions.")
+
+    write_file("app/billing.py", "\ndef amount(:\n")
+    expect run_command("update app") == refused("billing.py:2: invalid syntax")
+
+    write_file("app/billing.py", free_items().replace("total", "amount"))
+    write_file("app/route.py", "def route(x):\n{"    if x: g(x)\n".repeat(4)}")
+    expect run_command("check app") == printed(offenders, 1)
+    expect read_file("app/{top_baseline}") == saved
+  })
+}
+
+test "an unused entry of OLD that's too low for the highest namesake excuses no lower one"
+    with scenarios {
+  expected = """
+    unused entry: big in b.py is allowed 11, unexplained
+    unused entry: big in b.py is allowed 30, unexplained
+    2 rises, 2 unexplained.
+    """
+
+  with_tool(() => {
+    write_file("old.json", baseline_of("old", [("b.py", branching("big", 12)), ("mail.py", send)]))
+    _ = baseline_of("app", [
+      ("b.py", branching("big", 11) + branching("big", 30)),
+      ("mail.py", send),
+    ])
+    write_file("app/b.py", "")
+    expect run_command("audit old.json app") == printed(expected, 1)
+  })
+}
+
+test "update reports a missing folder in the system's words" with scenarios {
+  with_tool(() => {
+    expect run_command("{each("update", "update --only cart.py")} nowhere")
+      == refused("\"nowhere/complexity-baseline.json\": no such file or folder")
+  })
+}
+
+test "of several things that are wrong, a command reports the one that it meets first"
+    with scenarios {
+  (only, at) = ("update --only kart.py shop", "grant --at kart.py:1 --reason Why shop")
+  with_baseline(() => {
+    write_file("shop/till.py", "def f(:")
+    expect run_command(only).stderr.starts_with("ratchet: kart.py isn't a file that")
+    expect run_command(at) == refused("till.py:1: invalid syntax")
+
+    write_file("shop/more/fax.py", "")
+    main_host().edit_disk(disk => disk.denied = ["shop/more/fax.py"])
+    for command in [only, at] {
+      expect run_command(command) == refused("\"shop/more\": access is denied")
+    }
+
+    write_file(baseline_file, "<<<<<<< HEAD")
+    for command in [only, at] {
+      expect run_command(command).stderr.starts_with("ratchet: {baseline_file} is damaged")
+    }
+  })
+}
