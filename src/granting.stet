@@ -2,6 +2,7 @@
 import printf
 import ./baseline { Baseline, Entry }
 import ./grants { Grant, Reason }
+import ./naming { spellings }
 import ./pairing { Identity }
 import ./ratchet { Function, Verdict }
 
@@ -16,7 +17,7 @@ pub fn grant(baseline: Baseline, functions: [Function], places: [Text], reason: 
   // It's refused just if one of the places isn't an offender's.
   claim if ratchet.review(baseline, functions) returns before {
     succeeds == every place in places {
-      any was in before.verdicts { was.offends() and spellings(was.function).has(place) }
+      any was in before.verdicts { was.offends() and spellings(was.function.place()).has(place) }
     }
   }
 
@@ -60,26 +61,21 @@ pub fn grant(baseline: Baseline, functions: [Function], places: [Text], reason: 
   Granted { offenders, next }
 }
 
-// A place as it is, and as it's printed, which differs if the file's name isn't safe to print.
-fn spellings(function: Function) -> List<Text> {
-  [function.place(), printf.replace_control_chars(function.place())]
-}
-
 // Those that aren't an offender's, each once.
 fn wrong_places(verdicts: [Verdict], places: [Text]) -> List<Text> {
   claim result.is_empty() == every place in places {
-    any was in verdicts { was.offends() and spellings(was.function).has(place) }
+    any was in verdicts { was.offends() and spellings(was.function.place()).has(place) }
   }
 
   var known = Set<Text>()
   for done, verdict in verdicts {
     invariant every place: Text {
       known.has(place) == any k in 0..done {
-        verdicts[k].offends() and spellings(verdicts[k].function).has(place)
+        verdicts[k].offends() and spellings(verdicts[k].function.place()).has(place)
       }
     }
 
-    if verdict.offends() { known.extend(spellings(verdict.function)) }
+    if verdict.offends() { known.extend(spellings(verdict.function.place())) }
   }
 
   Set.of(places.filter(place => not known.has(place))).keys()
@@ -91,7 +87,7 @@ fn is_chosen(verdict: Verdict, named: Set<Text>) -> Bool {
       and (named.has(verdict.function.place())
         or named.has(printf.replace_control_chars(verdict.function.place()))))
 
-  verdict.offends() and spellings(verdict.function).any(place => named.has(place))
+  verdict.offends() and spellings(verdict.function.place()).any(place => named.has(place))
 }
 
 fn raised(offender: Verdict, reason: Reason) -> Verdict {

@@ -13,6 +13,7 @@ import ./audit
 import ./baseline { Baseline, Pattern, Points, Policy }
 import ./granting
 import ./grants { Reason }
+import ./naming
 import ./ratchet { Review }
 import ./report
 import ./sources
@@ -155,7 +156,7 @@ fn update(folder: Path, only: [Text]) -> u8 {
             result == review.tightened.encode().bytes
           } else {
             any updating.only(files, from, judged) returned updated {
-              updating.named_files(only, _, current) returned files
+              naming.named_files(only, _, current) returned files
                 and from == current
                 and judged == review
                 and result == updated.next.encode().bytes
@@ -168,7 +169,7 @@ fn update(folder: Path, only: [Text]) -> u8 {
     named = if only.is_empty() {
       none
     } else {
-      some(updating.named_files(only, sources.file_names(folder, current.policy.exclude), current))
+      some(naming.named_files(only, sources.file_names(folder, current.policy.exclude), current))
     }
 
     review = review_project(folder, current)
@@ -323,7 +324,7 @@ fn main() -> u8 {
         report_errors(invalid.files.map(file => report.invalid_file(file)))
       granting.NotOffenders(wrong) =>
         report_errors(wrong.places.map(place => report.not_an_offender(place)))
-      updating.UnknownFiles(unknown) =>
+      naming.UnknownFiles(unknown) =>
         report_errors(unknown.names.map(name => report.unknown_file(name)))
       io.Error(reason) => report_errors(["{reason}"])
     }

@@ -1,8 +1,8 @@
 // The words that the tool prints.
-import printf
 import ./audit { Audit, Loosening }
 import ./baseline { Baseline, Entry }
 import ./grants { Grant }
+import ./naming
 import ./ratchet { Function, Review, Verdict }
 import ./score
 import ./sources { InvalidFile }
@@ -44,8 +44,7 @@ fn account(marks: [Mark]) -> Text {
   text
 }
 
-// A file's name may hold anything, even a line break or a terminal's escapes.
-fn safe_line(text: Str) -> Text { "{printf.replace_control_chars(text)}\n" }
+fn safe_line(text: Str) -> Text { "{naming.printed(text)}\n" }
 
 fn heading(function: Function) -> Text {
   "{function.place()}: {function.identity.name} scores {function.score()}"

@@ -1,31 +1,8 @@
 // Saves the part of an update that has to do with some files, and leaves the rest for later.
-import printf
 import ./baseline { Baseline, Entry }
 import ./grants
 import ./pairing { Identity }
 import ./ratchet { Review, Verdict }
-
-pub data UnknownFiles { names: List<Text> }
-
-// The files that these names stand for, among those that are read or have entries.
-pub fn named_files(names: [Text], sources: [Text], baseline: Baseline) -> Set<Text> {
-  claim if succeeds {
-    every file in result {
-      names.has(file) or names.has(printf.replace_control_chars(file))
-    }
-  }
-
-  known = Set.of(sources + baseline.functions.map(entry => entry.file)).keys()
-  valid = Set.of(known.flat_map(file => spellings(file)))
-  wrong = names.filter(name => not valid.has(name))
-  if not wrong.is_empty() { fail UnknownFiles { names: Set.of(wrong).keys() } }
-
-  given = Set.of(names)
-  Set.of(known.filter(file => spellings(file).any(name => given.has(name))))
-}
-
-// A file's name as it is, and as it's printed.
-fn spellings(file: Str) -> List<Text> { [file, printf.replace_control_chars(file)] }
 
 // What becomes of a function's tightened entry.
 pub type Outcome =

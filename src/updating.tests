@@ -15,12 +15,6 @@ fn distinct(file: Str, name: Str, points: Size) -> Function {
   function(name, points, file: file, family: name)
 }
 
-test "a file can be named as it's printed, or as it is" {
-  baseline = start([distinct("a\t.py", "f", 1)])
-  expect named_files(["a\n.py"], ["a\n.py"], baseline).keys() == ["a\n.py"]
-  expect named_files(["a\u{fffd}.py"], ["a\n.py"], baseline).keys() == ["a\n.py", "a\t.py"]
-}
-
 test "a named file's entries are lowered, added and dropped, and no other's are" {
   baseline = start([
     distinct("a.py", "f", 4),
