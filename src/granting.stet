@@ -4,7 +4,7 @@ import ./baseline { Baseline, Entry }
 import ./grants { Grant, Reason }
 import ./naming { spellings }
 import ./pairing { Identity }
-import ./ratchet { Function, Verdict }
+import ./ratchet { Due, Function, Verdict }
 
 pub data NotOffenders { places: List<Text> }
 
@@ -50,12 +50,9 @@ pub fn grant(baseline: Baseline, functions: [Function], places: [Text], reason: 
   })
 
   next = with_entries(baseline, wanted, offenders)
-
-  // A changed entry could change who pairs with whom, and ties in pairing aren't proved.
-  for i, now in ratchet.review(next, functions).verdicts {
-    if now.allowance != wanted[i].allowance or now.grants != wanted[i].grants {
-      panic("a grant leaves every function paired with its own allowance")
-    }
+  dues = wanted.map(verdict => Due { allowance: verdict.allowance, grants: verdict.grants })
+  if not ratchet.gives_each_its_due(next, functions, dues) {
+    panic("a grant leaves every function paired with its own allowance")
   }
 
   Granted { offenders, next }

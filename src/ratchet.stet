@@ -177,6 +177,27 @@ pub fn Review.passes(self) -> Bool {
   not @verdicts.any(verdict => verdict.offends())
 }
 
+// What a function should be judged by, once a change to the baseline is saved.
+pub data Due { allowance: Points, grants: Grants }
+
+// Whether this baseline gives each function what it's due. A changed entry could change who pairs
+// with whom, and ties in pairing aren't proved, so `grant` and `update --only` ask before they
+// save.
+pub fn gives_each_its_due(baseline: Baseline, functions: [Function], dues: [Due]) -> Bool {
+  require dues.size == functions.size
+  claim if review(baseline, functions) returns after {
+    result == every i, now in after.verdicts {
+      now.allowance == dues[i].allowance and now.grants == dues[i].grants
+    }
+  }
+
+  for i, now in review(baseline, functions).verdicts {
+    if now.allowance != dues[i].allowance or now.grants != dues[i].grants { return false }
+  }
+
+  true
+}
+
 // **A fair start.** The code that a baseline was made from passes, whatever the limit is, and an
 // update has nothing to change.
 pub proof fn first_baseline_fits(policy: Policy, functions: [Function]) {

@@ -86,6 +86,14 @@ test "an allowance that's lowered by hand pays grants back" {
   expect outcome.tightened.functions[0].grants == [free_items]
 }
 
+test "a function that's due another allowance or other grants is noticed" {
+  today = [function("f", 7)]
+  own = Due { allowance: 7, grants: [free_items, gift_cards] }
+  other = each(Due { ..own, allowance: 8 }, Due { ..own, grants: [free_items] })
+  expect gives_each_its_due(with_two_grants(), today, [own])
+  expect not gives_each_its_due(with_two_grants(), today, [other])
+}
+
 type Few = u8 where it <= 2
 type Score = u8 where it <= 12
 data Drawn { file: Few, name: Few, family: Few, points: Score }

@@ -2,7 +2,7 @@
 import ./baseline { Baseline, Entry }
 import ./grants
 import ./pairing { Identity }
-import ./ratchet { Review, Verdict }
+import ./ratchet { Due, Review, Verdict }
 
 // What becomes of a function's tightened entry.
 pub type Outcome =
@@ -95,22 +95,20 @@ pub fn only(files: Set<Text>, baseline: Baseline, review: Review) -> Updated {
 
   selection = select(files, baseline, review)
   next = Baseline { policy: baseline.policy, functions: merge(selection, baseline, review) }
-
-  // A changed entry could change who pairs with whom, and ties in pairing aren't proved.
-  for i, now in ratchet.review(next, review.verdicts.map(verdict => verdict.function)).verdicts {
-    was = review.verdicts[i]
-    wanted = if selection.outcomes[i] is :saved {
-      review.tightened.functions[i].allowance
-    } else {
-      was.allowance
-    }
-
-    if now.allowance != wanted or now.grants != grants.left_at(was.grants, wanted) {
-      panic("an update leaves every function paired with its own allowance")
-    }
+  functions = review.verdicts.map(verdict => verdict.function)
+  dues = List.filled_by(functions.size, i => due(selection, review, i))
+  if not ratchet.gives_each_its_due(next, functions, dues) {
+    panic("an update leaves every function paired with its own allowance")
   }
 
   Updated { selection, next }
+}
+
+fn due(selection: Selection, review: Review, at: Size) -> Due {
+  was = review.verdicts[at]
+  is_saved = selection.outcomes[at] is :saved
+  allowance = if is_saved { review.tightened.functions[at].allowance } else { was.allowance }
+  Due { allowance, grants: grants.left_at(was.grants, allowance) }
 }
 
 // The function has moved between a file that's named and one that isn't.
