@@ -5,9 +5,9 @@ import ./grants { Grant }
 import ./naming
 import ./ratchet { Function, Review, Verdict }
 import ./score
+import ./selecting { Selection }
 import ./sources { InvalidFile }
 import ./syntax { Construct, Mark }
-import ./updating { Selection }
 
 table label(construct: Construct) -> Str {
   :if_statement           => "if"

@@ -1,4 +1,6 @@
+import ./baseline { Entry }
 import ./grants { Grant }
+import ./pairing { Identity }
 import ./projects { Bit, Drawn, DrawnEntry, Score, code, function, saved, start }
 import ./ratchet { Function }
 
