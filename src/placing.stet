@@ -10,6 +10,7 @@ import ./selecting { Selection }
 // within a gap, entries are in the order of the functions that will pair with them.
 pub fn merge(selection: Selection, baseline: Baseline, review: Review) -> List<Entry> {
   proved require selection.outcomes.size == review.verdicts.size == review.tightened.functions.size
+  proved require selection.stand_ins.size == review.verdicts.size
   proved require selection.is_kept.size == baseline.functions.size
   claim every entry in result {
     (any at, was in baseline.functions { selection.is_kept[at] and entry == was })
@@ -27,10 +28,11 @@ pub fn merge(selection: Selection, baseline: Baseline, review: Review) -> List<E
   }
 
   spec is_saved = selection.outcomes.map(outcome => outcome is :saved)
-  spec is_whole = not selection.is_kept.has(true) and not is_saved.has(false)
+  spec is_whole = not selection.is_kept.has(true)
+    and not is_saved.has(false)
+    and every i, stand_in in selection.stand_ins { stand_in == i }
   claim if is_whole { result == review.tightened.functions }
 
-  places = selecting.stand_ins(selection.outcomes, review)
   var kept = List<Placed>(), old_gaps = List<Int>()
   for at, entry in baseline.functions {
     invariant if is_whole { kept.is_empty() }
@@ -38,7 +40,7 @@ pub fn merge(selection: Selection, baseline: Baseline, review: Review) -> List<E
     invariant holds_chosen(kept, baseline.functions, selection.is_kept, at)
 
     if selection.is_kept[at] {
-      kept.push(Placed { entry, gap: kept.size, rank: places.size })
+      kept.push(Placed { entry, gap: kept.size, rank: review.verdicts.size })
     }
 
     old_gaps.push(kept.size)
@@ -68,7 +70,7 @@ pub fn merge(selection: Selection, baseline: Baseline, review: Review) -> List<E
     gap = max(gap, twin_gaps.get(now) else gap)
     twin_gaps[now] = gap
     if selection.outcomes[i] is :saved {
-      saved.push(Placed { entry: review.tightened.functions[i], gap, rank: places[i] })
+      saved.push(Placed { entry: review.tightened.functions[i], gap, rank: selection.stand_ins[i] })
     }
   }
 

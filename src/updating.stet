@@ -10,6 +10,7 @@ pub data Updated { selection: Selection, next: Baseline }
 pub fn whole(baseline: Baseline, review: Review) -> Updated {
   selection = Selection {
     outcomes: List.filled(review.verdicts.size, Outcome.saved),
+    stand_ins: List.filled_by(review.verdicts.size, i => i),
     is_kept: List.filled(baseline.functions.size, false),
   }
 
