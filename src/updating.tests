@@ -106,6 +106,15 @@ test "a twin waits if saving it would make two waiting moves trade allowances" {
     == [:waiting_move(2), :waiting_move(0), :waiting_move(1), :waiting_twin, :saved]
 }
 
+// Saving the second `f` would put `g` ahead of the first. Once that `f` waits, saving the second
+// `h` would put it ahead of the first `h`.
+test "a twin waits if it would only do harm now that another is held back" {
+  baseline = start(List.filled(3, function("old", 2)))
+  today = ["f", "g", "h", "f", "h"].map(name => function(name, 2, file: "b.py"))
+  expect outcomes(["b.py"], baseline, today)
+    == [:waiting_move(0), :waiting_move(1), :waiting_move(2), :waiting_twin, :waiting_twin]
+}
+
 test "a new file's entries go where a plain update would put them" {
   today = ["a.py", "a/b.py", "b.py"].map(file => distinct(file, file, 1))
   file = each(today).identity.file
