@@ -1,7 +1,7 @@
 // Finds all that a baseline allows and an earlier one didn't, and whether grants explain it.
 import ./baseline { Baseline, Entry, Pattern, Points, Policy }
 import ./grants { Grant, Grants, is_granted }
-import ./ratchet { Function, Verdict }
+import ./ratchet { Function, Verdict, is_used, unused_entries }
 
 // A change of policy, which no grant can explain.
 pub type Loosening =
@@ -90,12 +90,12 @@ pub fn compare(
     if now.allowance > before[i].allowance { rises.push(Rise.of(before[i].allowance, now)) }
   }
 
-  spare = unused_entries(earlier, before)
+  was_unused = unused_entries(earlier, before)
   Audit {
     loosenings: loosenings(earlier.policy, current.policy),
-    skipped: Set.of(spare.map(entry => entry.file)).keys().filter(file => unread.has(file)),
+    skipped: Set.of(was_unused.map(entry => entry.file)).keys().filter(file => unread.has(file)),
     rises,
-    unused: unexcused(spare, unused_entries(current, after), earlier.policy.limit),
+    unused: unexcused(was_unused, unused_entries(current, after), earlier.policy.limit),
   }
 }
 
@@ -129,25 +129,6 @@ fn loosenings(was: Policy, now: Policy) -> List<Loosening> {
   }
 
   found
-}
-
-fn unused_entries(baseline: Baseline, verdicts: [Verdict]) -> List<Entry> {
-  claim every at, entry in baseline.functions { is_used(verdicts, at) or result.has(entry) }
-  claim every entry in result {
-    any at, one in baseline.functions { one == entry and not is_used(verdicts, at) }
-  }
-
-  used = Set.of(verdicts.filter_map(verdict => verdict.ancestor))
-  var found = List<Entry>()
-  for at, entry in baseline.functions {
-    if not used.has(at) { found.push(entry) }
-  }
-
-  found
-}
-
-spec fn is_used(verdicts: [Verdict], at: Int) -> Bool {
-  any verdict in verdicts { verdict.ancestor == at }
 }
 
 // The entries of `now` that are above the limit, and that none of `was` excuses. Among those of one

@@ -179,8 +179,8 @@ fn update(folder: Path, only: [Text]) -> u8 {
     }
 
     message = report.offenders(current, review)
-      + report.changes(current, review, updated.selection)
-      + report.not_saved(current, review, updated.selection)
+      + report.changes(current, review, updated)
+      + report.not_saved(current, review, updated)
     passes = review.passes()
     updated.next.encode().into_bytes()
   })

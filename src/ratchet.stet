@@ -177,6 +177,26 @@ pub fn Review.passes(self) -> Bool {
   not @verdicts.any(verdict => verdict.offends())
 }
 
+// The entries that no function descends from, in their order.
+pub fn unused_entries(baseline: Baseline, verdicts: [Verdict]) -> List<Entry> {
+  claim every at, entry in baseline.functions { is_used(verdicts, at) or result.has(entry) }
+  claim every entry in result {
+    any at, one in baseline.functions { one == entry and not is_used(verdicts, at) }
+  }
+
+  used = Set.of(verdicts.filter_map(verdict => verdict.ancestor))
+  var found = List<Entry>()
+  for at, entry in baseline.functions {
+    if not used.has(at) { found.push(entry) }
+  }
+
+  found
+}
+
+pub spec fn is_used(verdicts: [Verdict], at: Int) -> Bool {
+  any verdict in verdicts { verdict.ancestor == at }
+}
+
 // What a function should be judged by, once a change to the baseline is saved.
 pub data Due { allowance: Points, grants: Grants }
 

@@ -5,9 +5,9 @@ import ./grants { Grant }
 import ./naming
 import ./ratchet { Function, Review, Verdict }
 import ./score
-import ./selecting { Selection }
 import ./sources { InvalidFile }
 import ./syntax { Construct, Mark }
+import ./updating { Updated }
 
 table label(construct: Construct) -> Str {
   :if_statement           => "if"
@@ -77,10 +77,10 @@ pub fn offenders(baseline: Baseline, review: Review) -> Text {
 }
 
 // Lists what an update does to the baseline.
-pub fn changes(baseline: Baseline, review: Review, selection: Selection) -> Text {
+pub fn changes(baseline: Baseline, review: Review, updated: Updated) -> Text {
   var lines = List<Text>()
   for i, now in review.tightened.functions {
-    if selection.outcomes[i] is not :saved { continue }
+    if updated.selection.outcomes[i] is not :saved { continue }
     ancestor = review.verdicts[i].ancestor else {
       lines.push("added    {title(now)}, with an allowance of {now.allowance}")
       continue
@@ -93,20 +93,16 @@ pub fn changes(baseline: Baseline, review: Review, selection: Selection) -> Text
     }
   }
 
-  inherited = Set.of(review.verdicts.filter_map(verdict => verdict.ancestor))
-  for at, was in baseline.functions {
-    if not inherited.has(at) and not selection.is_kept[at] { lines.push("dropped  {title(was)}") }
-  }
-
+  for was in updated.dropped { lines.push("dropped  {title(was)}") }
   if lines.is_empty() { return "No allowance changed.\n" }
   "Updated the baseline:\n" + lines.map(line => safe_line("  {line}")).join("")
 }
 
 // Lists what an update of some files has had to leave for later.
-pub fn not_saved(baseline: Baseline, review: Review, selection: Selection) -> Text {
+pub fn not_saved(baseline: Baseline, review: Review, updated: Updated) -> Text {
   var text = ""
   for i, now in review.tightened.functions {
-    why = match selection.outcomes[i] {
+    why = match updated.selection.outcomes[i] {
       :saved | :unrelated => continue
       :waiting_move(at) => "{title(baseline.functions[at])} may have moved to {title(now)}. Name both files to save it."
       :waiting_twin => "{title(now)} has a twin there that may have moved. Save that move first."

@@ -1,11 +1,15 @@
 // Saves the part of an update that has to do with some files, and leaves the rest for later.
-import ./baseline { Baseline }
+import ./baseline { Baseline, Entry }
 import ./grants
 import ./placing
 import ./ratchet { Due, Review }
 import ./selecting { Outcome, Selection, is_half_named, is_still_needed, waits_for_twin }
 
-pub data Updated { selection: Selection, next: Baseline }
+pub data Updated {
+  selection: Selection,
+  dropped: List<Entry>,  // the old entries whose functions are gone
+  next: Baseline,
+}
 
 pub fn whole(baseline: Baseline, review: Review) -> Updated {
   selection = Selection {
@@ -14,7 +18,8 @@ pub fn whole(baseline: Baseline, review: Review) -> Updated {
     is_kept: List.filled(baseline.functions.size, false),
   }
 
-  Updated { selection, next: review.tightened }
+  dropped = ratchet.unused_entries(baseline, review.verdicts)
+  Updated { selection, dropped, next: review.tightened }
 }
 
 pub fn only(files: Set<Text>, baseline: Baseline, review: Review) -> Updated {
@@ -90,7 +95,8 @@ pub fn only(files: Set<Text>, baseline: Baseline, review: Review) -> Updated {
     panic("an update leaves every function paired with its own allowance")
   }
 
-  Updated { selection, next }
+  unused = ratchet.unused_entries(baseline, review.verdicts)
+  Updated { selection, dropped: unused.filter(entry => files.has(entry.file)), next }
 }
 
 fn due(selection: Selection, review: Review, at: Size) -> Due {

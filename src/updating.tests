@@ -1,4 +1,3 @@
-import ./baseline { Entry }
 import ./grants { Grant }
 import ./pairing { Identity }
 import ./projects { Bit, Drawn, DrawnEntry, Score, code, function, saved, start }
