@@ -20,17 +20,17 @@ pub data Rise {
 
 pub data Audit {
   loosenings: List<Loosening>,
-  skipped: List<Text>,  // the files whose functions look deleted, and are only no longer read
+  skipped: List<Text>,  // the skipped files whose functions would otherwise look deleted
   rises: List<Rise>,
   unused: List<Entry>,  // those that no function has yet, and the earlier baseline doesn't excuse
 }
 
-// `unread` are the files that are still there, but behind a pyvenv.cfg or a symbolic link.
+// The `skipped` files are still there, but behind a pyvenv.cfg or a symbolic link.
 pub fn compare(
   earlier: Baseline,
   current: Baseline,
   functions: [Function],
-  unread: Set<Text>,
+  skipped: Set<Text>,
 ) -> Audit {
   claim result.loosenings.is_empty() == is_as_strict(earlier.policy, current.policy)
 
@@ -69,19 +69,19 @@ pub fn compare(
     }
   }
 
-  // **Nothing drops out of sight.** A file is listed just if it's unread, and one of its earlier
+  // **Nothing drops out of sight.** A file is listed just if it's skipped, and one of its earlier
   // entries has lost its function.
   claim if ratchet.review(earlier, functions) returns before {
     every file: Text {
       result.skipped.has(file)
-        == (unread.has(file) and any at, entry in earlier.functions {
+        == (skipped.has(file) and any at, entry in earlier.functions {
           entry.file == file and not is_used(before.verdicts, at)
         })
     }
   }
 
-  // **Deleting is free.** Against itself, a baseline has no rise unless a file is unread.
-  claim if earlier == current and unread.is_empty() { result.count() == 0 }
+  // **Deleting is free.** Against itself, a baseline has no rise unless a file is skipped.
+  claim if earlier == current and skipped.is_empty() { result.count() == 0 }
 
   before = ratchet.review(earlier, functions).verdicts
   after = ratchet.review(current, functions).verdicts
@@ -93,7 +93,7 @@ pub fn compare(
   was_unused = unused_entries(earlier, before)
   Audit {
     loosenings: loosenings(earlier.policy, current.policy),
-    skipped: Set.of(was_unused.map(entry => entry.file)).keys().filter(file => unread.has(file)),
+    skipped: Set.of(was_unused.map(entry => entry.file)).keys().filter(file => skipped.has(file)),
     rises,
     unused: unexcused(was_unused, unused_entries(current, after), earlier.policy.limit),
   }
@@ -201,13 +201,13 @@ pub proof fn every_point_is_on_record(
   earlier: Baseline,
   current: Baseline,
   functions: [Function],
-  unread: Set<Text>,
+  skipped: Set<Text>,
   at: Size,
   point: Int,
 ) {
   require at < functions.size
   claim if ratchet.review(current, functions) returns checked and checked.passes() {
-    if compare(earlier, current, functions, unread) returns audited and audited.passes() {
+    if compare(earlier, current, functions, skipped) returns audited and audited.passes() {
       if ratchet.review(earlier, functions) returns before {
         if before.verdicts[at].allowance < point <= functions[at].score() {
           any rise in audited.rises {

@@ -135,7 +135,7 @@ test "an audit that passes leaves no more room for later than the earlier baseli
   }
 }
 
-test "an unread file is listed once, in the earlier order, unless its functions are all elsewhere" {
+test "a skipped file is listed once, in the earlier order, unless its functions are all elsewhere" {
   files = ["z.py", "moved.py", "a.py", "z.py", "deleted.py"]
   earlier = start(files.map(file => function(file, 1, file: file, family: file)))
   today = [function("moved.py", 1, file: "b.py", family: "moved.py")]

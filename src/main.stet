@@ -235,11 +235,11 @@ fn list_grants(folder: Path) -> u8 {
 fn audit_against(old_path: Path, folder: Path) -> u8 {
   claim never uses files except [files.read]
   claim if succeeds {
-    any audit.compare(earlier, current, functions, unread) returned audited {
+    any audit.compare(earlier, current, functions, skipped) returned audited {
       read_baseline(old_path) returned earlier
         and read_baseline(baseline_path(folder)) returned current
         and sources.read_project(folder, current.policy.exclude) returned functions
-        and sources.skipped_files(folder, current.policy.exclude, earlier.files()) returned unread
+        and sources.skipped_files(folder, current.policy.exclude, earlier.files()) returned skipped
         and report.rises(audited) called
         and (result == 0) == audited.passes()
     }
@@ -251,8 +251,8 @@ fn audit_against(old_path: Path, folder: Path) -> u8 {
 
   current = read_baseline(baseline_path(folder))
   functions = sources.read_project(folder, current.policy.exclude)
-  unread = sources.skipped_files(folder, current.policy.exclude, earlier.files())
-  audited = audit.compare(earlier, current, functions, unread)
+  skipped = sources.skipped_files(folder, current.policy.exclude, earlier.files())
+  audited = audit.compare(earlier, current, functions, skipped)
   io.write_stdout(report.rises(audited))
   if audited.passes() { passed } else { has_unexplained_rises }
 }

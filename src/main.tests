@@ -127,7 +127,7 @@ test "a copy is a new function" with scenarios {
   })
 }
 
-test "hidden files, virtual environments and what's excluded are skipped" with scenarios {
+test "hidden files, virtual environments and what's excluded aren't read" with scenarios {
   with_tool(() => {
     for name in [
       ".tox/a.py", "shop/.a.py", "env/pyvenv.cfg", "env/a.py", "shop/build/a.py", "shop/a_pb2.py",

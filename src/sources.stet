@@ -1,4 +1,7 @@
 // Finds a project's Python files, and reads their functions.
+//
+// A file can go unread in two ways. It's *ignored* if it's hidden or excluded, which its name alone
+// shows. Otherwise it's *skipped* if it's behind a pyvenv.cfg or a symbolic link.
 import glob
 import io
 import ./baseline { Pattern }
@@ -39,9 +42,9 @@ pub fn read_file(path: Path, name: Str) -> List<Function> {
 // an update would drop that file's allowances.
 pub fn read_project(folder: Path, exclude: [Pattern]) -> List<Function> {
   claim if succeeds {
-    read_file never failed and any python_files(searched, skipped) returned files {
+    read_file never failed and any python_files(searched, excluded) returned files {
       searched == folder
-        and skipped == exclude
+        and excluded == exclude
         and every file in files { read_file(file.path, file.name) returned _ }
     }
   }
@@ -82,7 +85,7 @@ pub fn skipped_files(folder: Path, exclude: [Pattern], names: [Text]) -> Set<Tex
     path = folder.inside(name) else return false
     parents = folders_above(name)
     is_source_name(name, patterns)
-      and not parents.any(parent => is_skipped(parent, true, patterns))
+      and not parents.any(parent => is_ignored(parent, true, patterns))
       and may_be_file(path)
       and (parents.any(parent => is_link(folder, parent) or is_virtual_environment(folder, parent))
         or is_link(folder, name))
@@ -117,23 +120,23 @@ fn parse_patterns(exclude: [Pattern]) -> List<glob.GitPattern> {
 fn python_files(folder: Path, exclude: [Pattern]) -> List<io.WalkEntry> {
   patterns = parse_patterns(exclude)
   entries = io.walk(folder, below => {
-    not is_skipped(below, true, patterns) and not is_virtual_environment(folder, below)
+    not is_ignored(below, true, patterns) and not is_virtual_environment(folder, below)
   })
 
   entries.filter(entry => entry.stat.kind is :file and is_source_name(entry.name, patterns))
 }
 
 fn is_source_name(name: Str, patterns: [glob.GitPattern]) -> Bool {
-  name.ends_with(".py") and not is_skipped(name, false, patterns)
+  name.ends_with(".py") and not is_ignored(name, false, patterns)
 }
 
-fn is_skipped(name: Str, is_folder: Bool, patterns: [glob.GitPattern]) -> Bool {
+fn is_ignored(name: Str, is_folder: Bool, patterns: [glob.GitPattern]) -> Bool {
   is_hidden = name.starts_with(".") or name.contains("/.")
   is_hidden or patterns.any(pattern => pattern.matches(name, is_folder))
 }
 
 fn is_virtual_environment(folder: Path, below: Str) -> Bool {
-  io.exists(folder.inside("{below}/pyvenv.cfg") else panic("a walk stays inside its folder"))
+  io.exists(folder.inside("{below}/pyvenv.cfg") else panic("the name is inside its folder"))
 }
 
 fn is_link(folder: Path, below: Str) -> Bool {

@@ -25,7 +25,7 @@ test "a file that's listed but can't be read isn't passed over" {
   expect read_project("app", []) fails io.Error { .. }
 }
 
-test "a file that only looks like one to skip is read" {
+test "a file that only looks like one to leave out is read" {
   name = each("a.b/c.py", "a.py/b.py", "rebuild/a.py", "build.py", "env/a.py", "a_pb2.py.py")
   append(".app/pyvenv.cfg", "")
   append(".app/{name}", "def f(): pass")
