@@ -17,7 +17,7 @@ import ./naming
 import ./ratchet { Review }
 import ./report
 import ./sources
-import ./updating
+import ./updating { Updated }
 
 const passed: u8 = 0
 const has_offenders: u8 = 1
@@ -137,91 +137,139 @@ fn check(folder: Path) -> u8 {
 }
 
 fn update(folder: Path, only: [Text]) -> u8 {
-  claim never uses files except [files.read, io.update]
-  claim before io.update(path) { path == baseline_path(folder) and io.update never called }
-  claim if succeeds { io.update returned _ }
+  claim never uses files except [files.read, change_baseline]
+  claim before change_baseline(changed, change) {
+    changed == folder
+      and (if only.is_empty() {
+        change is :update
+      } else {
+        change is :update_only(names) and names == only
+      })
+      and change_baseline never called
+  }
 
-  // Updates take turns, and each reads the baseline during its own, so that a slow one can't put
-  // back an allowance that a quick one has lowered.
-  path = baseline_path(folder)
-  var message = "", passes = false
-  io.update(path, saved => {
-    // What replaces a baseline is that same baseline, tightened in whole or for the named files.
-    claim if succeeds {
-      any review_project(read, current) returned review {
-        read == folder
-          and saved is some(bytes)
-          and decode_baseline(_, bytes) returned current
-          and if only.is_empty() {
-            result == review.tightened.encode().bytes
-          } else {
-            any updating.only(files, from, judged) returned updated {
-              naming.named_files(only, _, current) returned files
-                and from == current
-                and judged == review
-                and result == updated.next.encode().bytes
-            }
-          }
-      }
-    }
+  claim if succeeds { change_baseline returned result }
 
-    current = decode_baseline(path, saved else fail BaselineProblem.missing(path))
-    named = if only.is_empty() {
-      none
-    } else {
-      some(naming.named_files(only, sources.file_names(folder, current.policy.exclude), current))
-    }
-
-    review = review_project(folder, current)
-    updated = match named {
-      some(files) => updating.only(files, current, review)
-      none => updating.whole(current, review)
-    }
-
-    message = report.offenders(current, review)
-      + report.changes(current, review, updated)
-      + report.not_saved(current, review, updated)
-    passes = review.passes()
-    updated.next.encode().into_bytes()
-  })
-
-  io.write_stdout(message)
-  if passes { passed } else { has_offenders }
+  change_baseline(folder, if only.is_empty() { :update } else { :update_only(only) })
 }
 
 fn grant(folder: Path, request: Request) -> u8 {
+  claim never uses files except [files.read, change_baseline]
+  claim before change_baseline(changed, change) {
+    changed == folder and change == :grant(request) and change_baseline never called
+  }
+
+  claim if succeeds { change_baseline returned result }
+
+  // If the whole folder is missing, `grant` reports a missing baseline, as `check` does. `update`
+  // passes on the system's words instead, which is why this isn't in `change_baseline`.
+  path = baseline_path(folder)
+  if not io.exists(path) { fail BaselineProblem.missing(path) }
+
+  change_baseline(folder, :grant(request))
+}
+
+type Change = update | update_only(List<Text>) | grant(Request)
+
+// The baseline to save, and what to tell the user once it's saved.
+data Changed { next: Baseline, message: Text, exit_code: u8 }
+
+// Runs take turns, and each reads the baseline during its own, so that a slow one can't put back an
+// allowance that a quick one has lowered, or undo its grant.
+fn change_baseline(folder: Path, change: Change) -> u8 {
   claim never uses files except [files.read, io.update]
   claim before io.update(path) { path == baseline_path(folder) and io.update never called }
   claim if succeeds { io.update returned _ }
 
-  // If the folder is missing too, `io.update` would fail in other words than a check does.
   path = baseline_path(folder)
-  if not io.exists(path) { fail BaselineProblem.missing(path) }
-
-  // Grants take turns with each other and with updates, so that none undoes another.
-  var message = ""
+  var message = "", exit_code = could_not_run
   io.update(path, saved => {
-    // What replaces a baseline is that same baseline, with the grants that were asked for.
+    // What replaces a baseline is that same baseline, with the change that was asked for.
     claim if succeeds {
-      any granting.grant(current, functions, places, reason) returned granted {
-        places == request.at
-          and reason == request.reason
+      any work_out(asked, read, current) returned changed {
+        asked == change
+          and read == folder
           and saved is some(bytes)
           and decode_baseline(_, bytes) returned current
-          and sources.read_project(folder, current.policy.exclude) returned functions
-          and result == granted.next.encode().bytes
+          and result == changed.next.encode().bytes
       }
     }
 
     current = decode_baseline(path, saved else fail BaselineProblem.missing(path))
-    functions = sources.read_project(folder, current.policy.exclude)
-    granted = granting.grant(current, functions, request.at, request.reason)
-    message = report.granted(granted.offenders)
-    granted.next.encode().into_bytes()
+    changed = work_out(change, folder, current)
+    message = changed.message
+    exit_code = changed.exit_code
+    changed.next.encode().into_bytes()
   })
 
   io.write_stdout(message)
-  passed
+  exit_code
+}
+
+fn work_out(change: Change, folder: Path, current: Baseline) -> Changed {
+  // A plain update is the tightened baseline.
+  claim if succeeds and change is :update {
+    any review_project(read, from) returned review {
+      read == folder and from == current and result.next == review.tightened
+    }
+  }
+
+  // With --only, it's tightened for the named files, after all of the project's code is judged.
+  claim if succeeds and change is :update_only(names) {
+    any sources.python_files(read, exclude) returned listed {
+      read == folder
+        and exclude == current.policy.exclude
+        and any sources.read_files(those) returned functions {
+          those == listed and any updating.only(files, from, review) returned updated {
+            naming.named_files(names, _, current) returned files
+              and from == current
+              and review == ratchet.review(current, functions)
+              and result.next == updated.next
+          }
+        }
+    }
+  }
+
+  // A grant adds what was asked for.
+  claim if succeeds and change is :grant(request) {
+    any granting.grant(from, functions, places, reason) returned granted {
+      from == current
+        and places == request.at
+        and reason == request.reason
+        and sources.read_project(folder, current.policy.exclude) returned functions
+        and result.next == granted.next
+    }
+  }
+
+  match change {
+    :update => {
+      review = review_project(folder, current)
+      Changed.of_update(current, review, updating.whole(current, review))
+    }
+    :update_only(names) => {
+      // A wrong name is reported before any code is parsed.
+      listed = sources.python_files(folder, current.policy.exclude)
+      files = naming.named_files(names, listed.map(file => file.name), current)
+      review = ratchet.review(current, sources.read_files(listed))
+      Changed.of_update(current, review, updating.only(files, current, review))
+    }
+    :grant(request) => {
+      functions = sources.read_project(folder, current.policy.exclude)
+      granted = granting.grant(current, functions, request.at, request.reason)
+      Changed { message: report.granted(granted.offenders), next: granted.next, exit_code: passed }
+    }
+  }
+}
+
+fn Changed.of_update(current: Baseline, review: Review, take updated: Updated) -> Changed {
+  message = report.offenders(current, review)
+    + report.changes(current, review, updated)
+    + report.not_saved(current, review, updated)
+  Changed {
+    next: updated.next,
+    message,
+    exit_code: if review.passes() { passed } else { has_offenders },
+  }
 }
 
 fn list_grants(folder: Path) -> u8 {

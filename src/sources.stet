@@ -38,8 +38,7 @@ pub fn read_file(path: Path, name: Str) -> List<Function> {
   })
 }
 
-// Gives every function or fails. If it went on without a file, a check could miss an offender, and
-// an update would drop that file's allowances.
+// Gives every function of the project, or fails.
 pub fn read_project(folder: Path, exclude: [Pattern]) -> List<Function> {
   claim if succeeds {
     read_file never failed and any python_files(searched, excluded) returned files {
@@ -55,8 +54,23 @@ pub fn read_project(folder: Path, exclude: [Pattern]) -> List<Function> {
     }
   }
 
+  read_files(python_files(folder, exclude))
+}
+
+// Gives every function or fails. If it went on without a file, a check could miss an offender, and
+// an update would drop that file's allowances.
+pub fn read_files(listed: [io.WalkEntry]) -> List<Function> {
+  claim if succeeds {
+    read_file never failed and every file in listed { read_file(file.path, file.name) returned _ }
+  }
+
+  claim if succeeds {
+    every read_file(_, _) returned found {
+      every function in found { result.has(function) }
+    }
+  }
+
   var functions = List<Function>(), invalid = List<InvalidFile>()
-  listed = python_files(folder, exclude)
   for done, file in listed {
     invariant if invalid.is_empty() {
       read_file never failed
@@ -70,11 +84,6 @@ pub fn read_project(folder: Path, exclude: [Pattern]) -> List<Function> {
 
   if not invalid.is_empty() { fail InvalidFiles { files: invalid } }
   functions
-}
-
-// The names of the files that `read_project` reads, including those without functions.
-pub fn file_names(folder: Path, exclude: [Pattern]) -> List<Text> {
-  python_files(folder, exclude).map(file => file.name)
 }
 
 // Those of these files that are there, and would be read but for a pyvenv.cfg or a symbolic link.
@@ -117,7 +126,8 @@ fn parse_patterns(exclude: [Pattern]) -> List<glob.GitPattern> {
   exclude.map(text => glob.GitPattern.parse(text) else panic("a Pattern always parses"))
 }
 
-fn python_files(folder: Path, exclude: [Pattern]) -> List<io.WalkEntry> {
+// The files to read, in the order of their names.
+pub fn python_files(folder: Path, exclude: [Pattern]) -> List<io.WalkEntry> {
   patterns = parse_patterns(exclude)
   entries = io.walk(folder, below => {
     not is_ignored(below, true, patterns) and not is_virtual_environment(folder, below)
