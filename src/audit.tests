@@ -1,5 +1,5 @@
 import ./granting
-import ./projects { Drawn, DrawnEntry, Score, code, function, saved, start }
+import ./projects { Drawn, DrawnEntry, Score, code, function, saved, slow_unused, start }
 
 fn with_policy(limit: Points, floor: Points, exclude: List<Pattern>) -> Baseline {
   Baseline { policy: Policy { limit, floor, exclude }, functions: [] }
@@ -57,7 +57,7 @@ test "an audit agrees with a slow model" (
 
   audited = compare(earlier, current, today, Set())
   expect audited.rises == expected
-  unused = slow_unexcused(spare(earlier, today), spare(current, today), limits.0)
+  unused = slow_unexcused(slow_unused(earlier, today), slow_unused(current, today), limits.0)
   expect audited.unused == unused
   expect audited.passes()
     == (limits.1 <= limits.0 and unused.is_empty() and expected.all(rise => rise.is_explained))
@@ -106,17 +106,6 @@ test "putting the earlier baseline back and granting always passes" (
   expect updated.passes() and audited.passes() and audited.rises.size == offenders.size
 }
 
-// The entries that a function could still come and take.
-fn spare(baseline: Baseline, today: [Function]) -> List<Entry> {
-  verdicts = ratchet.review(baseline, today).verdicts
-  var entries = List<Entry>()
-  for at, entry in baseline.functions {
-    if not verdicts.any(verdict => verdict.ancestor == at) { entries.push(entry) }
-  }
-
-  entries
-}
-
 test "an audit that passes leaves no more room for later than the earlier baseline did" (
   entries: List<DrawnEntry>,
   added: List<DrawnEntry>,
@@ -126,8 +115,8 @@ test "an audit that passes leaves no more room for later than the earlier baseli
   (earlier, current, today) = (saved(entries, limit), saved(entries + added, limit), code(drawn))
   if not compare(earlier, current, today, Set()).passes() { return }
 
-  for entry in spare(current, today).filter(entry => entry.allowance > limit) {
-    room = [earlier, current].map(baseline => spare(baseline, today).count(other => {
+  for entry in slow_unused(current, today).filter(entry => entry.allowance > limit) {
+    room = [earlier, current].map(baseline => slow_unused(baseline, today).count(other => {
       other.file == entry.file and other.name == entry.name and other.allowance >= entry.allowance
     }))
 

@@ -1,7 +1,5 @@
-import ./projects { Drawn, DrawnEntry, Score, code, function, saved, start }
-
-fn allowances(baseline: Baseline, functions: [Function]) -> List<Int> {
-  ratchet.review(baseline, functions).verdicts.map(verdict => Int(verdict.allowance))
+import ./projects {
+  Drawn, DrawnEntry, Score, allowances, code, function, saved, slow_unused, start,
 }
 
 fn names(baseline: Baseline) -> List<Text> { baseline.functions.map(entry => entry.name) }
@@ -83,16 +81,10 @@ test "a grant changes no other function's allowance or grants, and drops no entr
     }
   }
 
-  expect without_heirs(granted.next, after) == without_heirs(baseline, before)
+  // The entries of functions that are gone stay, apart from any points that were paid back by hand.
+  expect paid_back(slow_unused(granted.next, today)) == paid_back(slow_unused(baseline, today))
 }
 
-// The entries of functions that are gone, and may yet come back.
-fn without_heirs(baseline: Baseline, verdicts: [Verdict]) -> List<Entry> {
-  var entries = List<Entry>()
-  for at, entry in baseline.functions {
-    if verdicts.any(verdict => verdict.ancestor == at) { continue }
-    entries.push(Entry { ..entry, grants: grants.left_at(entry.grants, entry.allowance) })
-  }
-
-  entries
+fn paid_back(entries: [Entry]) -> List<Entry> {
+  entries.map(entry => Entry { ..entry, grants: grants.left_at(entry.grants, entry.allowance) })
 }

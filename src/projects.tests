@@ -22,8 +22,29 @@ pub fn function(
   }
 }
 
-pub fn start(functions: [Function], limit: Points = 2) -> Baseline {
-  ratchet.first_baseline(Policy { limit, floor: 0, exclude: [] }, functions)
+pub fn start(functions: [Function], limit: Points = 2, floor: Points = 0) -> Baseline {
+  ratchet.first_baseline(Policy { limit, floor, exclude: [] }, functions)
+}
+
+// What each function is judged by.
+pub fn allowances(baseline: Baseline, functions: [Function]) -> List<Int> {
+  ratchet.review(baseline, functions).verdicts.map(verdict => Int(verdict.allowance))
+}
+
+// The entries that no function descends from. This checks `ratchet.unused_entries`, so it mustn't
+// call it.
+pub fn slow_unused(baseline: Baseline, functions: [Function]) -> List<Entry> {
+  verdicts = ratchet.review(baseline, functions).verdicts
+  var entries = List<Entry>()
+  for at, entry in baseline.functions {
+    if not verdicts.any(verdict => verdict.ancestor == at) { entries.push(entry) }
+  }
+
+  entries
+}
+
+fn numbered(file: u8, name: u8, family: u8, points: Size, line: u32 = 1) -> Function {
+  function("f{name}", points, line, "{file}.py", "x{family}")
 }
 
 pub type Bit = u8 where it <= 1
@@ -32,21 +53,28 @@ pub type Family = u8 where it <= 2  // The last is that of stubs.
 pub data Drawn { file: Bit, name: Bit, family: Family, points: Score }
 
 fn Drawn.function(self, line: u32) -> Function {
+  var drawn = numbered(@file, @name, @family, @points, line)
   if @family == 2 {
-    return Function {
-      identity: Identity { file: "{@file}.py", name: "f{@name}", shape: Shape.of("") },
-      line,
-      marks: [],
-    }
+    drawn.identity.shape = Shape.of("")
+    drawn.marks = []
   }
 
-  function("f{@name}", @points, line, "{@file}.py", "x{@family}")
+  drawn
 }
 
 pub fn code(drawn: [Drawn]) -> List<Function> {
   List
     .filled_by(drawn.size, i => drawn[i].function(u32(i + 1)))
     .sorted_by(one => one.identity.file[..])
+}
+
+// Wider ranges give more variety, and fewer ties. These functions come in any order.
+pub type Few = u8 where it <= 2
+pub type WideScore = u8 where it <= 12
+pub data WideDrawn { file: Few, name: Few, family: Few, points: WideScore }
+
+pub fn wide_code(drawn: [WideDrawn]) -> List<Function> {
+  drawn.map(one => numbered(one.file, one.name, one.family, one.points))
 }
 
 // An entry that may have been edited by hand. A grant starts or ends at each of the `bounds`.

@@ -1,14 +1,12 @@
 import ./grants { Grant }
 import ./pairing { Identity }
-import ./projects { Bit, Drawn, DrawnEntry, Score, code, function, saved, start }
+import ./projects {
+  Bit, Drawn, DrawnEntry, Score, allowances, code, function, saved, slow_unused, start,
+}
 import ./ratchet { Function }
 
 fn updated(files: [Text], baseline: Baseline, today: [Function]) -> Baseline {
   only(Set.of(files), baseline, ratchet.review(baseline, today)).next
-}
-
-fn allowances(baseline: Baseline, functions: [Function]) -> List<Int> {
-  ratchet.review(baseline, functions).verdicts.map(verdict => Int(verdict.allowance))
 }
 
 // A function that's like none of another name.
@@ -209,18 +207,8 @@ test "each function is tightened, or else keeps its allowance and grants" (
     }
   }
 
-  expect unused_entries(next, after)
-    == unused_entries(baseline, before).filter(entry => not files.has(entry.file))
-}
-
-// The entries that no function descends from.
-fn unused_entries(baseline: Baseline, review: Review) -> List<Entry> {
-  var entries = List<Entry>()
-  for at, entry in baseline.functions {
-    if not review.verdicts.any(verdict => verdict.ancestor == at) { entries.push(entry) }
-  }
-
-  entries
+  expect slow_unused(next, today)
+    == slow_unused(baseline, today).filter(entry => not files.has(entry.file))
 }
 
 test "a second update of the same files changes nothing, and a plain one finishes the job" (
