@@ -2,12 +2,12 @@
 """Runs the built program on the hardest kind of change: every function in a large project is
 moved, renamed and edited at once, so that only resemblance can pair them."""
 import json
-import os
 import random
 import shutil
-import subprocess
 import sys
 from pathlib import Path
+
+from program import run
 
 COUNT = int(sys.argv[1]) if len(sys.argv) > 1 else 5000
 EXPRESSIONS = ["a", "a.b", "g(a)", "a[0]", "a + 1", "a < b", "not a", "a or b", "[a, b]", "a.g(b, k=1)"]
@@ -32,7 +32,7 @@ def write_project(name, file_count, last_line):
 
 
 def allowances_after(command):
-    subprocess.run([os.environ["PROGRAM"], *command.split()], check=True, stdout=subprocess.DEVNULL)
+    run(command)
     entries = json.loads(Path("complexity-baseline.json").read_text())["functions"]
     return {entry["name"].split("_")[1]: entry["allowance"] for entry in entries}
 

@@ -1,18 +1,12 @@
 #!/usr/bin/env python3
 """Grants a point to every other function of a large project at once. They're all twins, and each
 file has only one name, so nothing but their order keeps a grant with its function."""
-import os
 import shutil
-import subprocess
 from pathlib import Path
 
+from program import run
+
 FILES, PER_FILE = 100, 100
-
-
-def run(command, exit_code=0):
-    outcome = subprocess.run([os.environ["PROGRAM"], *command.split()], stdout=subprocess.PIPE, text=True)
-    assert outcome.returncode == exit_code
-    return outcome.stdout.splitlines()
 
 
 def places(lines):

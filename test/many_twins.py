@@ -1,20 +1,13 @@
 #!/usr/bin/env python3
 """Moves thousands of twins of one name to another file, adds as many again, and then deletes them
 all, so that `update --only` and `audit` each have a single huge group to sort out."""
-import os
-import subprocess
 import sys
 from pathlib import Path
 
+from program import run
+
 COUNT = int(sys.argv[1]) if len(sys.argv) > 1 else 3000
 TWIN = "def f(a, b): return a or b\n"
-
-
-def run(command, exit_code=0):
-    outcome = subprocess.run([os.environ["PROGRAM"], *command.split()], stdout=subprocess.PIPE, text=True)
-    assert outcome.returncode == exit_code
-    return outcome.stdout.splitlines()
-
 
 Path("a.py").write_text(TWIN * COUNT)
 run("init --limit 1")
