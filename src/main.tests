@@ -1,25 +1,86 @@
 // These tests run the real main, and the real Python, on a simulated machine.
 import server/scenarios {
-  CommandResult, check_all_or_nothing, check_concurrent, main_host, read_file, run_command,
-  write_file,
+  CommandResult, check_all_or_nothing, check_concurrent, main_host, read_file, remove_file,
+  run_command, write_file,
 }
 
-const cart = """
+// This scores 4.
+const total = """
   def total(items, member):
       result = 0
       for item in items:
-          if item.on_sale and member or item.free:
+          if item.on_sale and member:
               continue
           result += item.price * item.count
-      log.info("total %s", result)
       return round(result, 2)
 
-  def clear(items):
-      del items[:]
   """
 
-fn with_tool(scene: fn()) {
-  scenarios.run(main, autostart: false, files: [("shop/cart.py", cart)], scene)
+// This scores 1.
+const tax = "def tax(price, exempt):\n    if exempt:\n        return 0\n    return price / 5\n"
+
+// This scores 7.
+const postage = """
+  def postage(parcel):
+      while parcel.next:
+          try:
+              parcel = parcel.next.load()
+          except KeyError:
+              if parcel.lost or parcel.late:
+                  raise
+
+  """
+
+// This scores 0.
+const clear = "def clear(items):\n    del items[:]\n"
+
+fn simple_total() -> Text { total.replace(" and member", "") }
+
+fn free_items() -> Text { total.replace("member:", "member or item.free:") }
+
+fn gift_cards(condition: Str = "member and member.card") -> Text {
+  free_items()
+    .replace("    return", "    if {condition}:\n        result -= member.card\n    return")
+}
+
+fn refunds() -> Text { tax.replace("exempt:", "exempt or price < 0:") }
+
+const cart = "{total}\n{tax}"
+const first_code: List<(Text, Text)> = [("cart.py", cart)]
+const baseline_file = "shop/complexity-baseline.json"
+
+// Starts a machine with these files in shop/, and no baseline.
+fn with_shop(code: [(Text, Text)] = first_code, scene: fn()) {
+  scenarios.run(main, autostart: false, () => {
+    for (name, source) in code { write_file("shop/{name}", source) }
+    scene()
+  })
+}
+
+fn saved_baseline() -> Text { read_file(baseline_file) else panic("there's a baseline") }
+
+// Saves a first baseline, in place of any that's there.
+fn init_afresh(options: Str = "") {
+  remove_file(baseline_file)
+  expect run_command("init shop {options}").exit_code == 0
+}
+
+// Saves the first baseline, with a copy in old.json.
+fn with_baseline(code: [(Text, Text)] = first_code, options: Str = "--limit 5", scene: fn()) {
+  with_shop(code, () => {
+    init_afresh(options)
+    write_file("old.json", saved_baseline())
+    scene()
+  })
+}
+
+// Then `total` and `tax` rise by 1, and `postage` is new. All three offend.
+fn with_offenders(scene: fn()) {
+  with_baseline(() => {
+    write_file("shop/cart.py", "{free_items()}\n{refunds()}")
+    write_file("shop/ship.py", postage)
+    scene()
+  })
 }
 
 fn printed(lines: Str, exit_code: u8 = 0) -> CommandResult {
@@ -35,23 +96,21 @@ test "explain accounts for every function in a file" with scenarios {
     shop/cart.py:1: total scores 5
       line 3      +1  for (1)
       line 4      +4  if at depth 1 (2), 'or' (1), 'and' mixed into 'or' (1)
-    shop/cart.py:10: clear scores 0
+    shop/cart.py:9: clear scores 0
     """
 
-  with_tool(() => {
+  with_shop([("cart.py", "{free_items()}\n{clear}")], () => {
     expect run_command("explain shop/cart.py") == printed(expected)
   })
 }
 
 test "explain says why it can't read a file" with scenarios {
-  with_tool(() => {
+  with_shop(() => {
     write_file("bad.py", "\ndef f(:")
     expect run_command("explain bad.py") == refused("bad.py:2: invalid syntax")
     expect run_command("explain x.py") == refused("\"x.py\": no such file or folder")
   })
 }
-
-const baseline_file = "shop/complexity-baseline.json"
 
 const judging_commands: List<Text> = [
   "check shop",
@@ -61,16 +120,6 @@ const judging_commands: List<Text> = [
   "grants shop",
   "audit {baseline_file} shop",
 ]
-
-fn with_baseline(scene: fn()) {
-  with_tool(() => {
-    expect run_command("init shop --limit 3")
-      == printed("Saved a baseline of 2 functions, with 1 above the limit of 3.")
-    scene()
-  })
-}
-
-fn worse(source: Str) -> Text { source.replace("item.count", "(item.count or 1)") }
 
 test "a moved, renamed and commented function keeps its allowance" with scenarios {
   with_baseline(() => {
@@ -85,24 +134,23 @@ test "an offender is shown with its account and where its allowance came from" w
     each(("cart.py", "total", ""), ("sums.py", "amount", ", inherited from total in cart.py"))
 
   expected = """
-    {file}:1: {name} scores 6, over its allowance of 5{origin}
+    {file}:1: {name} scores 5, over its allowance of 4{origin}
       line 3      +1  for (1)
       line 4      +4  if at depth 1 (2), 'or' (1), 'and' mixed into 'or' (1)
-      line 6      +1  'or' (1)
 
     1 offender among 2 functions.
     """
 
   with_baseline(() => {
     write_file("shop/cart.py", "")
-    write_file("shop/{file}", worse(cart).replace("total", name))
+    write_file("shop/{file}", free_items().replace("total", name) + tax)
     expect run_command("check shop") == printed(expected, 1)
   })
 }
 
 test "a short function can't get worse by moving to another file" with scenarios {
-  with_baseline(() => {
-    write_file("shop/cart.py", cart.cut_text("def clear").0)
+  with_baseline([("cart.py", total + clear)], () => {
+    write_file("shop/cart.py", total)
     write_file(
       "shop/empty.py",
       "def clear(items):\n    if items is not None:\n        items.clear()",
@@ -116,19 +164,19 @@ test "a short function can't get worse by moving to another file" with scenarios
 }
 
 test "a copy is a new function" with scenarios {
-  with_baseline(() => {
+  with_baseline(options: "--limit 3", () => {
     write_file("shop/basket.py", cart)
     outcome = run_command("check shop")
     expect outcome.exit_code == 1
     expect outcome.stdout.starts_with(
-      "basket.py:1: total scores 5, over its allowance of 3 as a new function\n"
+      "basket.py:1: total scores 4, over its allowance of 3 as a new function\n"
     )
     expect outcome.stdout.contains("\n1 offender among 4 functions.\n")
   })
 }
 
 test "hidden files, virtual environments and what's excluded aren't read" with scenarios {
-  with_tool(() => {
+  with_shop(() => {
     for name in [
       ".tox/a.py", "shop/.a.py", "env/pyvenv.cfg", "env/a.py", "shop/build/a.py", "shop/a_pb2.py",
       "a.txt",
@@ -158,7 +206,7 @@ test "a file or a folder that can't be read stops the run, and nothing is saved"
   (denied, named) = each(("shop/more/till.py", "shop/more"), ("shop/more", "shop"))
   with_baseline(() => {
     saved = read_file(baseline_file)
-    write_file("shop/cart.py", simpler(cart))
+    write_file("shop/cart.py", simple_total() + tax)
     write_file("shop/more/till.py", "def pick(a, b): return a or b")
     main_host().edit_disk(disk => disk.denied = [denied])
 
@@ -170,7 +218,7 @@ test "a file or a folder that can't be read stops the run, and nothing is saved"
 
 test "init won't replace a baseline" with scenarios {
   with_baseline(() => {
-    write_file("shop/cart.py", worse(cart))
+    write_file("shop/cart.py", free_items() + tax)
     expect run_command("init shop")
       == refused("{baseline_file} exists, and replacing it could raise its allowances")
     expect run_command("check shop").exit_code == 1
@@ -185,7 +233,7 @@ test "a missing or damaged baseline isn't taken for an empty one" with scenarios
     "`ratchet init` makes the first one"
   }
 
-  with_tool(() => {
+  with_shop(() => {
     expect run_command(command) == refused("{baseline_file} is missing, and {advice}")
     write_file(baseline_file, "<<<<<<< HEAD")
     outcome = run_command(command)
@@ -196,7 +244,7 @@ test "a missing or damaged baseline isn't taken for an empty one" with scenarios
 
 test "a command only advises init if init makes what's missing" with scenarios {
   command = each(judging_commands + ["audit nope.json shop"])
-  with_tool(() => {
+  with_shop(() => {
     if not run_command(command).stderr.contains("`ratchet init`") { return }
     expect run_command("init shop").exit_code == 0
     expect not run_command(command).stderr.contains("is missing")
@@ -205,12 +253,10 @@ test "a command only advises init if init makes what's missing" with scenarios {
 
 test "a policy that makes no sense is refused" with scenarios {
   options = each("--limit=-1", "--floor 11", "--exclude [")
-  with_tool(() => {
+  with_shop(() => {
     expect run_command("init shop {options}").exit_code == 2 and read_file(baseline_file) is none
   })
 }
-
-fn simpler(source: Str) -> Text { source.replace(" or item.free", "") }
 
 test "update follows a function, and keeps the ground that it gained" with scenarios {
   expected = """
@@ -218,24 +264,23 @@ test "update follows a function, and keeps the ground that it gained" with scena
     Updated the baseline:
       added    pick in cart.py, with an allowance of 1
       followed total in cart.py to amount in sums.py
-      lowered  amount in sums.py from 5 to 4
-      dropped  clear in cart.py
+      lowered  amount in sums.py from 4 to 3
+      dropped  tax in cart.py
     """
 
-  amount = cart.cut_text("def clear").0.replace("total", "amount")
   with_baseline(() => {
     write_file("shop/cart.py", "def pick(a, b): return a or b")
-    write_file("shop/sums.py", simpler(amount))
+    write_file("shop/sums.py", simple_total().replace("total", "amount"))
     expect run_command("update shop") == printed(expected)
 
-    write_file("shop/sums.py", amount)
-    expect run_command("check shop").stdout.contains("amount scores 5, over its allowance of 4\n")
+    write_file("shop/sums.py", total.replace("total", "amount"))
+    expect run_command("check shop").stdout.contains("amount scores 4, over its allowance of 3\n")
   })
 }
 
 test "update doesn't excuse an offender" with scenarios {
   with_baseline(() => {
-    write_file("shop/cart.py", worse(cart))
+    write_file("shop/cart.py", free_items() + tax)
     checked = run_command("check shop")
     expect run_command("update shop") == printed("{checked.stdout}No allowance changed.", 1)
     expect run_command("check shop") == checked
@@ -244,23 +289,23 @@ test "update doesn't excuse an offender" with scenarios {
 
 test "update tightens the others while one function offends" with scenarios {
   with_baseline(() => {
-    write_file("shop/cart.py", simpler(cart).replace("del items[:]", "if items: del items[:]"))
+    write_file("shop/cart.py", simple_total() + refunds())
     outcome = run_command("update shop")
-    expect outcome.exit_code == 1 and outcome.stdout.ends_with("total in cart.py from 5 to 4\n")
+    expect outcome.exit_code == 1 and outcome.stdout.ends_with("total in cart.py from 4 to 3\n")
 
     write_file("shop/cart.py", cart)
-    expect run_command("check shop").stdout.contains("total scores 5, over its allowance of 4\n")
+    expect run_command("check shop").stdout.contains("total scores 4, over its allowance of 3\n")
   })
 }
 
 test "the floor that init is given holds through an update, and the limit is 10" with scenarios {
-  with_tool(() => {
+  with_shop(() => {
     expect run_command("init shop --floor 2")
       == printed("Saved a baseline of 2 functions, with 0 above the limit of 10.")
 
-    write_file("shop/cart.py", "def total(): pass\ndef clear(): return a and b or c")
+    write_file("shop/cart.py", "def total(): pass\ndef tax(): return a and b or c")
     expect run_command("update shop") == printed(
-      "0 offenders among 2 functions.\nUpdated the baseline:\n  lowered  total in cart.py from 5 to 2"
+      "0 offenders among 2 functions.\nUpdated the baseline:\n  lowered  total in cart.py from 4 to 2"
     )
   })
 }
@@ -275,87 +320,39 @@ test "comments don't change the baseline" with scenarios {
 
 test "whatever fails, an update leaves the old baseline or the new one" with scenarios {
   with_baseline(() => {
-    write_file("shop/cart.py", simpler(cart))
+    write_file("shop/cart.py", simple_total() + tax)
     write_file("shop/more/till.py", "def pick(a, b): return a or b")
     check_all_or_nothing("update shop")
   })
 }
 
 test "whatever fails, init leaves a whole baseline or none" with scenarios {
-  with_tool(() => check_all_or_nothing("init shop"))
+  with_shop(() => check_all_or_nothing("init shop"))
 }
 
 test "two commands at once act as if one ran after the other" with scenarios {
   (first, second) =
     each(("update", "update"), ("update", "check"), ("check", "update"), ("init", "update"))
   with_baseline(() => {
-    write_file("shop/cart.py", simpler(cart))
+    write_file("shop/cart.py", simple_total() + tax)
     check_concurrent("{first} shop", "{second} shop")
   })
 }
 
 test "of two inits at once, only one saves" with scenarios {
-  with_tool(() => check_concurrent("init shop --floor 9", "init shop"))
-}
-
-// The project that the tests of grants start from. `total` scores 4, and `tax` 1.
-const total = """
-  def total(items, member):
-      result = 0
-      for item in items:
-          if item.on_sale and member:
-              continue
-          result += item.price * item.count
-      return round(result, 2)
-
-  """
-
-const tax = "def tax(price, exempt):\n    if exempt:\n        return 0\n    return price / 5\n"
-
-// This scores 7.
-const postage = """
-  def postage(parcel):
-      while parcel.next:
-          try:
-              parcel = parcel.next.load()
-          except KeyError:
-              if parcel.lost or parcel.late:
-                  raise
-
-  """
-
-fn free_items() -> Text { total.replace("member:", "member or item.free:") }
-
-fn gift_cards(condition: Str = "member and member.card") -> Text {
-  free_items()
-    .replace("    return", "    if {condition}:\n        result -= member.card\n    return")
-}
-
-fn refunds() -> Text { tax.replace("exempt:", "exempt or price < 0:") }
-
-const top_baseline = "complexity-baseline.json"
-
-// Saves the first baseline, with a copy in main.json, and then makes three offenders.
-fn with_offenders(scene: fn()) {
-  scenarios.run(main, autostart: false, files: [("cart.py", "{total}\n{tax}")], () => {
-    expect run_command("init --limit 5").exit_code == 0
-    write_file("main.json", read_file(top_baseline) else panic("init saves a baseline"))
-    write_file("cart.py", "{free_items()}\n{refunds()}")
-    write_file("ship.py", postage)
-    scene()
-  })
+  with_shop(() => check_concurrent("init shop --floor 9", "init shop"))
 }
 
 // Grants `total` 4 to 5 and then 5 to 7, and `postage` 5 to 7. `tax` still offends.
 fn with_grants(scene: fn()) {
   with_offenders(() => {
-    expect run_command("grant --at ship.py:1 --at cart.py:1 --at ship.py:1 --reason 'Free items'")
-      == printed(
-        "cart.py:1: total is allowed 5, up from 4\nship.py:1: postage is allowed 7, up from 5"
-      )
+    places = "--at ship.py:1 --at cart.py:1 --at ship.py:1"
+    expect run_command("grant {places} --reason 'Free items' shop") == printed(
+      "cart.py:1: total is allowed 5, up from 4\nship.py:1: postage is allowed 7, up from 5"
+    )
 
-    write_file("cart.py", "{gift_cards()}\n{refunds()}")
-    expect run_command("grant --at cart.py:1 --reason 'Gift cards'")
+    write_file("shop/cart.py", "{gift_cards()}\n{refunds()}")
+    expect run_command("grant --at cart.py:1 --reason 'Gift cards' shop")
       == printed("cart.py:1: total is allowed 7, up from 5")
     scene()
   })
@@ -363,7 +360,7 @@ fn with_grants(scene: fn()) {
 
 test "grant excuses the offenders that it names, and no others" with scenarios {
   with_grants(() => {
-    outcome = run_command("check")
+    outcome = run_command("check shop")
     expect outcome.stdout.starts_with("cart.py:11: tax scores 2, over its allowance of 1\n")
     expect outcome.stdout.ends_with("\n1 offender among 3 functions.\n")
   })
@@ -371,12 +368,12 @@ test "grant excuses the offenders that it names, and no others" with scenarios {
 
 test "grant changes nothing if any place isn't an offender's" with scenarios {
   with_offenders(() => {
-    expect run_command("grant --at cart.py:1 --reason 'Free items'").exit_code == 0
-    saved = read_file(top_baseline)
+    expect run_command("grant --at cart.py:1 --reason 'Free items' shop").exit_code == 0
+    saved = read_file(baseline_file)
     place = each("cart.py:1", "cart.py:10", "cart.py", "till.py:9")
-    expect run_command("grant --at cart.py:9 --at {place} --reason Refunds")
+    expect run_command("grant --at cart.py:9 --at {place} --reason Refunds shop")
       == refused("{place} isn't the place of an offender, as `ratchet check` prints it")
-    expect read_file(top_baseline) == saved
+    expect read_file(baseline_file) == saved
   })
 }
 
@@ -390,9 +387,9 @@ test "grant needs a place, and a reason on one line" with scenarios {
   )
 
   with_offenders(() => {
-    outcome = run_command("grant {options}")
+    outcome = run_command("grant {options} shop")
     expect outcome.exit_code == 2 and outcome.stdout == "" and outcome.stderr.contains(message)
-    expect read_file(top_baseline) == read_file("main.json")
+    expect read_file(baseline_file) == read_file("old.json")
   })
 }
 
@@ -401,28 +398,29 @@ test "grant follows a renamed offender, and leaves the rest for update" with sce
     0 offenders among 2 functions.
     Updated the baseline:
       added    pick in cart.py, with an allowance of 1
-      dropped  clear in cart.py
+      dropped  tax in cart.py
     """
 
   with_baseline(() => {
     write_file("shop/cart.py", "def pick(a, b): return a or b")
-    write_file("shop/a:b/sums.py", worse(cart).cut_text("def clear").0.replace("total", "amount"))
+    write_file("shop/a:b/sums.py", free_items().replace("total", "amount"))
     expect run_command("grant shop --at a:b/sums.py:1 --reason Why")
-      == printed("a:b/sums.py:1: amount is allowed 6, up from 5")
+      == printed("a:b/sums.py:1: amount is allowed 5, up from 4")
     expect run_command("update shop") == printed(expected)
   })
 }
 
 test "whatever fails, a grant leaves the old baseline or the new one" with scenarios {
-  with_offenders(() => check_all_or_nothing("grant --at cart.py:1 --at ship.py:1 --reason Why"))
+  command = "grant --at cart.py:1 --at ship.py:1 --reason Why shop"
+  with_offenders(() => check_all_or_nothing(command))
 }
 
 test "grants and updates that run at once lose none of each other's work" with scenarios {
   (one, other) = ("grant --at cart.py:1 --reason One", "grant --at ship.py:1 --reason Other")
   (first, second) = each((one, other), (one, one), (one, "update"), ("update", one))
   with_offenders(() => {
-    write_file("cart.py", free_items())  // The update has `tax` to drop.
-    check_concurrent(first, second)
+    write_file("shop/cart.py", free_items())  // The update has `tax` to drop.
+    check_concurrent("{first} shop", "{second} shop")
   })
 }
 
@@ -437,10 +435,10 @@ test "grants lists each holder's grants, oldest first" with scenarios {
     """
 
   with_offenders(() => {
-    expect run_command("grants") == printed("0 points granted to 0 functions.")
+    expect run_command("grants shop") == printed("0 points granted to 0 functions.")
   })
 
-  with_grants(() => { expect run_command("grants") == printed(expected) })
+  with_grants(() => { expect run_command("grants shop") == printed(expected) })
 }
 
 test "grants follow a function, aren't copied, and stay paid back" with scenarios {
@@ -461,21 +459,21 @@ test "grants follow a function, aren't copied, and stay paid back" with scenario
 
   amount = gift_cards("member.card").replace("total", "amount")
   with_grants(() => {
-    write_file("billing.py", amount)
-    write_file("cart.py", tax)
-    write_file("ship.py", simple_postage())
-    expect run_command("update") == printed(updated)
+    write_file("shop/billing.py", amount)
+    write_file("shop/cart.py", tax)
+    write_file("shop/ship.py", simple_postage())
+    expect run_command("update shop") == printed(updated)
 
-    write_file("archive.py", amount)
-    write_file("ship.py", postage)
-    expect run_command("grants") == printed(listed)
+    write_file("shop/archive.py", amount)
+    write_file("shop/ship.py", postage)
+    expect run_command("grants shop") == printed(listed)
   })
 }
 
 fn edit_baseline(before: Str, after: Str) {
-  saved = read_file(top_baseline) else panic("there's a baseline")
+  saved = saved_baseline()
   expect saved.contains(before)
-  write_file(top_baseline, saved.replace(before, after))
+  write_file(baseline_file, saved.replace(before, after))
 }
 
 test "points that are paid back by hand aren't listed, and a saved payment is final"
@@ -483,14 +481,14 @@ test "points that are paid back by hand aren't listed, and a saved payment is fi
   left = "\n  from 4 to 5: Free items\n1 point granted to 1 function."
   with_grants(() => {
     edit_baseline(`"allowance":7`, `"allowance":5`)
-    saved = read_file(top_baseline)
-    expect run_command("grants") == printed("cart.py:1: total is allowed 5{left}")
-    expect read_file(top_baseline) == saved
+    saved = read_file(baseline_file)
+    expect run_command("grants shop") == printed("cart.py:1: total is allowed 5{left}")
+    expect read_file(baseline_file) == saved
 
-    _ = run_command(each("update", "grant --at cart.py:11 --reason Refunds"))
-    write_file("cart.py", gift_cards())
+    _ = run_command(each("update shop", "grant --at cart.py:11 --reason Refunds shop"))
+    write_file("shop/cart.py", gift_cards())
     edit_baseline(`"allowance":5`, `"allowance":7`)
-    expect run_command("grants") == printed("cart.py:1: total is allowed 7{left}")
+    expect run_command("grants shop") == printed("cart.py:1: total is allowed 7{left}")
   })
 }
 
@@ -505,8 +503,8 @@ test "audit passes rises that grants explain, even if there are offenders" with 
     """
 
   with_grants(() => {
-    expect run_command("audit main.json") == printed(expected)
-    expect run_command("audit {top_baseline}") == printed("0 rises, 0 unexplained.")
+    expect run_command("audit old.json shop") == printed(expected)
+    expect run_command("audit {baseline_file} shop") == printed("0 rises, 0 unexplained.")
   })
 }
 
@@ -518,12 +516,12 @@ test "audit shows a rise by hand with the grants that end above the old allowanc
     """
 
   with_grants(() => {
-    saved = read_file(top_baseline) else panic("there's a baseline")
-    write_file("main.json", saved.replace(`"total","allowance":7`, `"total","allowance":5`))
+    earlier = saved_baseline().replace(`"total","allowance":7`, `"total","allowance":5`)
+    write_file("old.json", earlier)
     edit_baseline(`"total","allowance":7`, `"total","allowance":8`)
-    files = (read_file("main.json"), read_file(top_baseline))
-    expect run_command("audit main.json") == printed(expected, 1)
-    expect (read_file("main.json"), read_file(top_baseline)) == files
+    files = (read_file("old.json"), read_file(baseline_file))
+    expect run_command("audit old.json shop") == printed(expected, 1)
+    expect (read_file("old.json"), read_file(baseline_file)) == files
   })
 }
 
@@ -536,34 +534,35 @@ test "audit catches a baseline that was made afresh, with a looser policy" with 
     4 rises, 4 unexplained.
     """
 
-  with_offenders(() => {
-    write_file("app/billing.py", "{free_items().replace("total", "amount")}\n{tax}")
-    write_file("app/legacy/old.py", postage)
-    expect run_command("init app --limit 6 --floor 1 --exclude legacy/").exit_code == 0
-    expect run_command("audit main.json app") == printed(expected, 1)
+  with_baseline(() => {
+    remove_file("shop/cart.py")
+    write_file("shop/billing.py", "{free_items().replace("total", "amount")}\n{tax}")
+    write_file("shop/legacy/old.py", postage)
+    init_afresh("--limit 6 --floor 1 --exclude legacy/")
+    expect run_command("audit old.json shop") == printed(expected, 1)
   })
 }
 
 test "audit refuses an old baseline that's missing or damaged" with scenarios {
   with_offenders(() => {
-    expect run_command("audit old.json")
-      == refused("old.json is missing, and OLD has to be a copy of an earlier baseline")
+    expect run_command("audit nope.json shop")
+      == refused("nope.json is missing, and OLD has to be a copy of an earlier baseline")
     write_file("old.json", each("", "<<<<<<< HEAD"))
-    outcome = run_command("audit old.json")
+    outcome = run_command("audit old.json shop")
     expect outcome.exit_code == 2 and outcome.stderr.starts_with("ratchet: old.json is damaged")
   })
 }
 
 test "audit refuses a missing baseline, though the old one is there" with scenarios {
   with_offenders(() => {
-    write_file("app/cart.py", total)
-    expect run_command("audit main.json app")
-      == refused("app/{top_baseline} is missing, and `ratchet init` makes the first one")
+    remove_file(baseline_file)
+    expect run_command("audit old.json shop")
+      == refused("{baseline_file} is missing, and `ratchet init` makes the first one")
   })
 }
 
 test "grant, grants and audit fail as check does if the folder is missing" with scenarios {
-  command = each("grant --at cart.py:1 --reason Why", "grants", "audit main.json")
+  command = each("grant --at cart.py:1 --reason Why", "grants", "audit old.json")
   with_offenders(() => {
     expect run_command("{command} nowhere") == run_command("check nowhere")
   })
@@ -578,15 +577,12 @@ fn simple_postage() -> Text {
 
 // Several people have changed the code since the last update.
 fn with_team_changes(scene: fn()) {
-  scenarios.run(main, autostart: false, files: [("__init__.py", "")], () => {
-    write_file(top_baseline, team_baseline)
-    write_file("cart.py", "{total}\n{tax.replace("tax", "vat")}")
-    write_file("draft.py", "def guess(a, b):\n    yield a if a > b else -b\n")
-    write_file(
-      "labels.py",
-      "def label(names):\n    return [name.title() for name in names if name]\n",
-    )
-    write_file("ship.py", simple_postage())
+  with_shop([("__init__.py", "")], () => {
+    write_file(baseline_file, team_baseline)
+    write_file("shop/cart.py", cart.replace("tax", "vat"))
+    write_file("shop/draft.py", "def guess(a, b):\n    yield a if a > b else -b\n")
+    write_file("shop/labels.py", label)
+    write_file("shop/ship.py", simple_postage())
     scene()
   })
 }
@@ -597,26 +593,27 @@ fn saved_changes(lines: [Text]) -> CommandResult {
 
 test "update --only saves the named files' changes, and leaves the rest for later" with scenarios {
   with_team_changes(() => {
-    expect run_command("update --only cart.py") == saved_changes([
+    expect run_command("update --only cart.py shop") == saved_changes([
       "lowered  total in cart.py from 5 to 4",
       "followed tax in cart.py to vat in cart.py",
     ])
 
-    expect run_command("grants") == printed(
+    expect run_command("grants shop") == printed(
       "ship.py:1: postage is allowed 7\n  from 5 to 7: Lost parcels\n2 points granted to 1 function."
     )
 
-    expect run_command("update --only fax.py --only labels.py --only fax.py") == saved_changes([
-      "added    label in labels.py, with an allowance of 2",
-      "dropped  send in fax.py",
-    ])
+    expect run_command("update --only fax.py --only labels.py --only fax.py shop")
+      == saved_changes([
+        "added    label in labels.py, with an allowance of 2",
+        "dropped  send in fax.py",
+      ])
 
-    saved = read_file(top_baseline)
-    expect run_command("update --only cart.py --only __init__.py")
+    saved = read_file(baseline_file)
+    expect run_command("update --only cart.py --only __init__.py shop")
       == printed("0 offenders among 5 functions.\nNo allowance changed.")
-    expect read_file(top_baseline) == saved
+    expect read_file(baseline_file) == saved
 
-    expect run_command("update") == saved_changes([
+    expect run_command("update shop") == saved_changes([
       "added    guess in draft.py, with an allowance of 1",
       "lowered  postage in ship.py from 7 to 3",
       "dropped  wire in telex.py",
@@ -625,23 +622,23 @@ test "update --only saves the named files' changes, and leaves the rest for late
 }
 
 test "update --only names each unknown file once, and changes nothing" with scenarios {
-  name = each("./cart.py", "lib", ".hidden.py", "legacy.py", top_baseline)
+  name = each("./cart.py", "lib", ".hidden.py", "legacy.py", "complexity-baseline.json")
   unknown = "isn't a file that `ratchet check` reads, or that the baseline has entries for"
   with_team_changes(() => {
-    for file in ["lib/a.py", ".hidden.py", "legacy.py"] { write_file(file, tax) }
+    for file in ["lib/a.py", ".hidden.py", "legacy.py"] { write_file("shop/{file}", tax) }
     edit_baseline(`"exclude":[]`, `"exclude":["legacy.py"]`)
-    saved = read_file(top_baseline)
-    expect run_command("update --only cart.py --only kart.py") == refused("kart.py {unknown}")
-    expect run_command("update --only kart.py --only {name} --only kart.py")
+    saved = read_file(baseline_file)
+    expect run_command("update --only cart.py --only kart.py shop") == refused("kart.py {unknown}")
+    expect run_command("update --only kart.py --only {name} --only kart.py shop")
       == refused("kart.py {unknown}\nratchet: {name} {unknown}")
-    expect read_file(top_baseline) == saved
+    expect read_file(baseline_file) == saved
   })
 }
 
 test "update --only drops the entries of a file that's now excluded" with scenarios {
   with_team_changes(() => {
     edit_baseline(`"exclude":[]`, `"exclude":["ship.py"]`)
-    expect run_command("update --only ship.py") == printed(
+    expect run_command("update --only ship.py shop") == printed(
       "0 offenders among 4 functions.\nUpdated the baseline:\n  dropped  postage in ship.py"
     )
   })
@@ -658,27 +655,23 @@ test "update --only reports the whole project's offenders" with scenarios {
       lowered  postage in post/ship.py from 7 to 4
     """
 
-  with_tool(() => {
-    write_file("app/cart.py", total)
-    write_file("app/post/ship.py", postage)
-    expect run_command("init app --floor 4").exit_code == 0
-
-    write_file("app/cart.py", free_items())
-    write_file("app/post/ship.py", simple_postage())
-    expect run_command("update --only post/ship.py app") == printed(expected, 1)
+  with_baseline([("cart.py", total), ("post/ship.py", postage)], "--floor 4", () => {
+    write_file("shop/cart.py", free_items())
+    write_file("shop/post/ship.py", simple_postage())
+    expect run_command("update --only post/ship.py shop") == printed(expected, 1)
   })
 }
 
 test "update --only follows a move if both ends are named, and leaves no grant for a copy"
     with scenarios {
   with_team_changes(() => {
-    write_file("ship.py", "")
-    write_file("post.py", postage)
-    expect run_command("update --only ship.py --only post.py")
+    write_file("shop/ship.py", "")
+    write_file("shop/post.py", postage)
+    expect run_command("update --only ship.py --only post.py shop")
       == saved_changes(["followed postage in ship.py to postage in post.py"])
 
-    write_file("ship.py", postage)
-    checked = run_command("check").stdout
+    write_file("shop/ship.py", postage)
+    checked = run_command("check shop").stdout
     expect checked.starts_with(
       "ship.py:1: postage scores 7, over its allowance of 5 as a new function\n"
     )
@@ -695,12 +688,9 @@ test "update --only doesn't save someone else's function that resembles mine" wi
     Not saved: owner in cart.py may have moved to subject in mail.py. Name both files to save it.
     """
 
-  with_tool(() => {
-    write_file("shop/cart.py", "def owner(cart):\n    return cart.owner\n")
-    write_file("shop/mail.py", send)
-    expect run_command("init shop").exit_code == 0
+  owner = "def owner(cart):\n    return cart.owner\n"
+  with_baseline([("cart.py", owner), ("mail.py", send)], () => {
     saved = read_file(baseline_file)
-
     write_file("shop/cart.py", "")
     write_file("shop/mail.py", "{send}\ndef subject(m):\n    return m.subject\n")
     expect run_command("update --only {each("cart.py", "mail.py")} shop") == printed(expected)
@@ -731,12 +721,11 @@ test "update --only lists a move that waits, and saves it once both files are na
       lowered  route in b.py from 5 to 3
     """
 
-  scenarios.run(main, autostart: false, files: [("a.py", branching("route", 5))], () => {
-    expect run_command("init --limit 2").exit_code == 0
-    write_file("a.py", "")
-    write_file("b.py", branching("route", 3) + label)
-    expect run_command("update --only b.py") == printed(waiting)
-    expect run_command("update --only b.py --only a.py") == printed(followed)
+  with_baseline([("a.py", branching("route", 5))], "--limit 2", () => {
+    write_file("shop/a.py", "")
+    write_file("shop/b.py", branching("route", 3) + label)
+    expect run_command("update --only b.py shop") == printed(waiting)
+    expect run_command("update --only b.py --only a.py shop") == printed(followed)
   })
 }
 
@@ -750,22 +739,22 @@ test "update --only lists a twin that waits, and the move keeps its grant" with 
     """
 
   with_team_changes(() => {
-    write_file("ship.py", "")
-    write_file("post.py", postage.repeat(2))
-    held = run_command("grants")
-    outcome = run_command("update --only post.py")
+    write_file("shop/ship.py", "")
+    write_file("shop/post.py", postage.repeat(2))
+    held = run_command("grants shop")
+    outcome = run_command("update --only post.py shop")
     expect outcome.exit_code == 1 and outcome.stdout.ends_with(ending)
-    expect run_command("grants") == held
+    expect run_command("grants shop") == held
   })
 }
 
 test "naming every file saves and prints what a plain update does" with scenarios {
   files = ["telex", "ship", "labels", "fax", "draft", "cart", "__init__"]
   with_team_changes(() => {
-    plain = (run_command("update"), read_file(top_baseline))
-    write_file(top_baseline, team_baseline)
+    plain = (run_command("update shop"), read_file(baseline_file))
+    write_file(baseline_file, team_baseline)
     options = files.map(file => "--only {file}.py").join(" ")
-    expect (run_command("update {options}"), read_file(top_baseline)) == plain
+    expect (run_command("update {options} shop"), read_file(baseline_file)) == plain
   })
 }
 
@@ -776,44 +765,37 @@ test "no other command takes --only" with scenarios {
     "explain cart.py",
     "grant --at cart.py:1 --reason Why",
     "grants",
-    "audit main.json",
+    "audit old.json",
   )
 
-  with_tool(() => {
+  with_shop(() => {
     outcome = run_command("{command} --only cart.py")
     expect outcome.exit_code == 2 and outcome.stdout == "" and outcome.stderr.contains("--only")
   })
 }
 
 test "whatever fails, update --only leaves the old baseline or the new one" with scenarios {
-  with_offenders(() => check_all_or_nothing("update --only ship.py"))
+  with_offenders(() => check_all_or_nothing("update --only ship.py shop"))
 }
 
 test "updates of different files at once lose none of each other's work" with scenarios {
   other = each("update --only ship.py", "update", "grant --at cart.py:9 --reason Refunds")
   with_team_changes(() => {
-    write_file("cart.py", "{total}\n{refunds()}")
-    check_concurrent("update --only cart.py", other)
+    write_file("shop/cart.py", "{total}\n{refunds()}")
+    check_concurrent("update --only cart.py shop", "{other} shop")
   })
 }
 
-// A first baseline of these files, which are put in a folder of their own.
-fn baseline_of(folder: Str, files: [(Text, Text)]) -> Text {
-  for (name, source) in files { write_file("{folder}/{name}", source) }
-  expect run_command("init {folder}").exit_code == 0
-  read_file("{folder}/{top_baseline}") else panic("init saves a baseline")
-}
-
 test "audit catches an allowance that's kept for later, until update drops it" with scenarios {
-  with_tool(() => {
-    write_file("old.json", baseline_of("old", [("b.py", send)]))
-    _ = baseline_of("app", [("b.py", send + branching("big", 30))])
-    write_file("app/b.py", send)
-    expect run_command("audit old.json app")
+  with_baseline([("b.py", send)], "--limit 10", () => {
+    write_file("shop/b.py", send + branching("big", 30))
+    init_afresh()
+    write_file("shop/b.py", send)
+    expect run_command("audit old.json shop")
       == printed("unused entry: big in b.py is allowed 30, unexplained\n1 rise, 1 unexplained.", 1)
 
-    expect run_command("update app").exit_code == 0
-    expect run_command("audit old.json app") == printed("0 rises, 0 unexplained.")
+    expect run_command("update shop").exit_code == 0
+    expect run_command("audit old.json shop") == printed("0 rises, 0 unexplained.")
   })
 }
 
@@ -825,24 +807,22 @@ test "audit lists the unused entries that OLD doesn't excuse, after the function
     3 rises, 3 unexplained.
     """
 
-  with_tool(() => {
-    earlier = baseline_of("old", [
-      ("c.py", branching("gone", 14)),
-      ("d.py", branching("twice", 12)),
-      ("mail.py", send),
-    ])
+  earlier: List<(Text, Text)> = [
+    ("c.py", branching("gone", 14)),
+    ("d.py", branching("twice", 12)),
+    ("mail.py", send),
+  ]
 
-    current = baseline_of("new", [
-      ("b.py", branching("big", 30) + branching("fair", 10)),
-      ("c.py", branching("gone", 13)),
-      ("d.py", branching("twice", 11) + branching("twice", 12)),
-      ("mail.py", branching("send", 1)),
-    ])
+  with_baseline(earlier, "--limit 10", () => {
+    write_file("shop/b.py", branching("big", 30) + branching("fair", 10))
+    write_file("shop/c.py", branching("gone", 13))
+    write_file("shop/d.py", branching("twice", 11) + branching("twice", 12))
+    write_file("shop/mail.py", branching("send", 1))
+    init_afresh()
 
-    write_file("old.json", earlier)
-    write_file("app/{top_baseline}", current)
-    write_file("app/mail.py", send)
-    expect run_command("audit old.json app") == printed(expected, 1)
+    for name in ["b.py", "c.py", "d.py"] { remove_file("shop/{name}") }
+    write_file("shop/mail.py", send)
+    expect run_command("audit old.json shop") == printed(expected, 1)
   })
 }
 
@@ -853,33 +833,29 @@ test "audit lists a file that's now in a virtual environment, after the exclusio
     2 rises, 2 unexplained.
     """
 
-  with_tool(() => {
-    earlier = baseline_of("old", [
-      ("legacy/old.py", label),
-      ("mail.py", send),
-      ("p/a.py", branching("f", 1) + branching("h", 2)),
-      ("p/gone.py", branching("gone", 3)),
-    ])
+  earlier: List<(Text, Text)> = [
+    ("legacy/old.py", label),
+    ("mail.py", send),
+    ("p/a.py", branching("f", 1) + branching("h", 2)),
+    ("p/gone.py", branching("gone", 3)),
+  ]
 
-    write_file("old.json", earlier)
-    write_file("app/{top_baseline}", earlier.replace(`"exclude":[]`, `"exclude":["legacy/"]`))
-    write_file("app/legacy/old.py", label)
-    write_file("app/mail.py", send)
-    write_file("app/p/a.py", branching("f", 30) + branching("h", 2))
-    write_file("app/p/vendored.py", branching("other", 1))
-    write_file("app/p/pyvenv.cfg", "")
-    expect run_command("audit old.json app") == printed(expected, 1)
+  with_baseline(earlier, () => {
+    edit_baseline(`"exclude":[]`, `"exclude":["legacy/"]`)
+    remove_file("shop/p/gone.py")
+    write_file("shop/p/a.py", branching("f", 30) + branching("h", 2))
+    write_file("shop/p/vendored.py", branching("other", 1))
+    write_file("shop/p/pyvenv.cfg", "")
+    expect run_command("audit old.json shop") == printed(expected, 1)
   })
 }
 
 test "audit passes deleted code, and a virtual environment that was never read" with scenarios {
-  with_tool(() => {
-    saved = baseline_of("old", [("b.py", branching("big", 30)), ("mail.py", send)])
-    for name in ["old.json", "app/complexity-baseline.json"] { write_file(name, saved) }
-    write_file("app/mail.py", send)
-    write_file("app/env/pyvenv.cfg", "")
-    write_file("app/env/vendored.py", label)
-    expect run_command("audit old.json app") == printed("0 rises, 0 unexplained.")
+  with_baseline([("b.py", branching("big", 30)), ("mail.py", send)], () => {
+    remove_file("shop/b.py")
+    write_file("shop/env/pyvenv.cfg", "")
+    write_file("shop/env/vendored.py", label)
+    expect run_command("audit old.json shop") == printed("0 rises, 0 unexplained.")
   })
 }
 
@@ -894,10 +870,9 @@ test "an overloaded function that's rewritten as a stub is removed keeps its all
 
   stub = "@overload\ndef f(x: int): ...\n"
   before = "def f(x):\n    for one in x:\n        g(one)\n    while x:\n        del x[0]\n"
-  with_tool(() => {
-    _ = baseline_of("app", [("a.py", stub.repeat(3) + before)])
-    write_file("app/a.py", stub.repeat(2) + "def f(x):\n    return x.value if x else None\n")
-    expect run_command("update app") == printed(expected)
+  with_baseline([("a.py", stub.repeat(3) + before)], () => {
+    write_file("shop/a.py", stub.repeat(2) + "def f(x):\n    return x.value if x else None\n")
+    expect run_command("update shop") == printed(expected)
   })
 }
 
@@ -932,7 +907,7 @@ test "explain gives an inner function an account of its own" with scenarios {
       line 5      +1  conditional expression (1)
     """
 
-  with_tool(() => {
+  with_shop(() => {
     write_file("orders.py", source)
     expect run_command("explain orders.py") == printed(expected)
   })
@@ -954,30 +929,28 @@ test "a first baseline stays as it is through a second init, two checks and an u
     2 offenders among 3 functions.
     """
 
-  with_tool(() => {
-    write_file("app/cart.py", total)
-    write_file("app/mail.py", send)
-    write_file("app/env/pyvenv.cfg", "")
-    for folder in ["build", ".tox", "env"] { write_file("app/{folder}/a.py", "def f(:\n") }
-    expect run_command("init app --limit 3 --floor 1 --exclude build/")
+  with_shop([("cart.py", total), ("mail.py", send)], () => {
+    write_file("shop/env/pyvenv.cfg", "")
+    for folder in ["build", ".tox", "env"] { write_file("shop/{folder}/a.py", "def f(:\n") }
+    expect run_command("init shop --limit 3 --floor 1 --exclude build/")
       == printed("Saved a baseline of 2 functions, with 1 above the limit of 3.")
-    saved = read_file("app/{top_baseline}")
+    saved = read_file(baseline_file)
 
-    expect run_command("init app --limit 20 --exclude build/")
-      == refused("app/{top_baseline} exists, and replacing it could raise its allowances")
+    expect run_command("init shop --limit 20 --exclude build/")
+      == refused("{baseline_file} exists, and replacing it could raise its allowances")
 
-    write_file("app/cart.py", "")
-    write_file("app/billing.py", "# if a or b:\n{total.replace("total", "amount")}")
-    write_file("app/mail.py", send.replace("post(m)", "post(m or blank)"))
-    expect run_command("check app") == printed("0 offenders among 2 functions.")
+    write_file("shop/cart.py", "")
+    write_file("shop/billing.py", "# if a or b:\n{total.replace("total", "amount")}")
+    write_file("shop/mail.py", send.replace("post(m)", "post(m or blank)"))
+    expect run_command("check shop") == printed("0 offenders among 2 functions.")
 
-    write_file("app/billing.py", "\ndef amount(:\n")
-    expect run_command("update app") == refused("billing.py:2: invalid syntax")
+    write_file("shop/billing.py", "\ndef amount(:\n")
+    expect run_command("update shop") == refused("billing.py:2: invalid syntax")
 
-    write_file("app/billing.py", free_items().replace("total", "amount"))
-    write_file("app/route.py", "def route(x):\n{"    if x: g(x)\n".repeat(4)}")
-    expect run_command("check app") == printed(offenders, 1)
-    expect read_file("app/{top_baseline}") == saved
+    write_file("shop/billing.py", free_items().replace("total", "amount"))
+    write_file("shop/route.py", "def route(x):\n{"    if x: g(x)\n".repeat(4)}")
+    expect run_command("check shop") == printed(offenders, 1)
+    expect read_file(baseline_file) == saved
   })
 }
 
@@ -989,19 +962,16 @@ test "an unused entry of OLD that's too low for the highest namesake excuses no 
     2 rises, 2 unexplained.
     """
 
-  with_tool(() => {
-    write_file("old.json", baseline_of("old", [("b.py", branching("big", 12)), ("mail.py", send)]))
-    _ = baseline_of("app", [
-      ("b.py", branching("big", 11) + branching("big", 30)),
-      ("mail.py", send),
-    ])
-    write_file("app/b.py", "")
-    expect run_command("audit old.json app") == printed(expected, 1)
+  with_baseline([("b.py", branching("big", 12)), ("mail.py", send)], "--limit 10", () => {
+    write_file("shop/b.py", branching("big", 11) + branching("big", 30))
+    init_afresh()
+    write_file("shop/b.py", "")
+    expect run_command("audit old.json shop") == printed(expected, 1)
   })
 }
 
 test "update reports a missing folder in the system's words" with scenarios {
-  with_tool(() => {
+  with_shop(() => {
     expect run_command("{each("update", "update --only cart.py")} nowhere")
       == refused("\"nowhere/complexity-baseline.json\": no such file or folder")
   })
@@ -1024,6 +994,27 @@ test "of several things that are wrong, a command reports the one that it meets 
     write_file(baseline_file, "<<<<<<< HEAD")
     for command in [only, at] {
       expect run_command(command).stderr.starts_with("ratchet: {baseline_file} is damaged")
+    }
+  })
+}
+
+test "without FOLDER, a command works on the current folder" with scenarios {
+  saved_here = "complexity-baseline.json"
+  with_shop([], () => {
+    for (command, source) in [
+      ("init --exclude shop/", total),
+      ("check", free_items()),
+      ("grant --at cart.py:1 --reason Why", free_items()),
+      ("grants", free_items()),
+      ("audit old.json", free_items()),
+      ("update --only cart.py", total),
+      ("update", simple_total()),
+    ] {
+      for file in ["cart.py", "shop/cart.py"] { write_file(file, source) }
+      outcome = run_command(command)
+      expect outcome.stderr == "" and outcome == run_command("{command} shop")
+      expect read_file(saved_here) == saved_baseline()
+      if command.starts_with("init") { write_file("old.json", saved_baseline()) }
     }
   })
 }
