@@ -3,92 +3,10 @@ import server/scenarios {
   CommandResult, check_all_or_nothing, check_concurrent, main_host, read_file, remove_file,
   run_command, write_file,
 }
-
-// This scores 4.
-const total = """
-  def total(items, member):
-      result = 0
-      for item in items:
-          if item.on_sale and member:
-              continue
-          result += item.price * item.count
-      return round(result, 2)
-
-  """
-
-// This scores 1.
-const tax = "def tax(price, exempt):\n    if exempt:\n        return 0\n    return price / 5\n"
-
-// This scores 7.
-const postage = """
-  def postage(parcel):
-      while parcel.next:
-          try:
-              parcel = parcel.next.load()
-          except KeyError:
-              if parcel.lost or parcel.late:
-                  raise
-
-  """
-
-// This scores 0.
-const clear = "def clear(items):\n    del items[:]\n"
-
-fn simple_total() -> Text { total.replace(" and member", "") }
-
-fn free_items() -> Text { total.replace("member:", "member or item.free:") }
-
-fn gift_cards(condition: Str = "member and member.card") -> Text {
-  free_items()
-    .replace("    return", "    if {condition}:\n        result -= member.card\n    return")
-}
-
-fn refunds() -> Text { tax.replace("exempt:", "exempt or price < 0:") }
-
-const cart = "{total}\n{tax}"
-const first_code: List<(Text, Text)> = [("cart.py", cart)]
-const baseline_file = "shop/complexity-baseline.json"
-
-// Starts a machine with these files in shop/, and no baseline.
-fn with_shop(code: [(Text, Text)] = first_code, scene: fn()) {
-  scenarios.run(main, autostart: false, () => {
-    for (name, source) in code { write_file("shop/{name}", source) }
-    scene()
-  })
-}
-
-fn saved_baseline() -> Text { read_file(baseline_file) else panic("there's a baseline") }
-
-// Saves a first baseline, in place of any that's there.
-fn init_afresh(options: Str = "") {
-  remove_file(baseline_file)
-  expect run_command("init shop {options}").exit_code == 0
-}
-
-// Saves the first baseline, with a copy in old.json.
-fn with_baseline(code: [(Text, Text)] = first_code, options: Str = "--limit 5", scene: fn()) {
-  with_shop(code, () => {
-    init_afresh(options)
-    write_file("old.json", saved_baseline())
-    scene()
-  })
-}
-
-// Then `total` and `tax` rise by 1, and `postage` is new. All three offend.
-fn with_offenders(scene: fn()) {
-  with_baseline(() => {
-    write_file("shop/cart.py", "{free_items()}\n{refunds()}")
-    write_file("shop/ship.py", postage)
-    scene()
-  })
-}
-
-fn printed(lines: Str, exit_code: u8 = 0) -> CommandResult {
-  CommandResult { exit_code, stdout: "{lines}\n" }
-}
-
-fn refused(message: Str) -> CommandResult {
-  CommandResult { exit_code: 2, stderr: "ratchet: {message}\n" }
+import ./commands/shop {
+  baseline_file, branching, cart, clear, edit_baseline, free_items, gift_cards, init_afresh, label,
+  postage, printed, refunds, refused, saved_baseline, send, simple_postage, simple_total, tax,
+  total, with_baseline, with_grants, with_offenders, with_shop,
 }
 
 test "explain accounts for every function in a file" with scenarios {
@@ -343,21 +261,6 @@ test "of two inits at once, only one saves" with scenarios {
   with_shop(() => check_concurrent("init shop --floor 9", "init shop"))
 }
 
-// Grants `total` 4 to 5 and then 5 to 7, and `postage` 5 to 7. `tax` still offends.
-fn with_grants(scene: fn()) {
-  with_offenders(() => {
-    places = "--at ship.py:1 --at cart.py:1 --at ship.py:1"
-    expect run_command("grant {places} --reason 'Free items' shop") == printed(
-      "cart.py:1: total is allowed 5, up from 4\nship.py:1: postage is allowed 7, up from 5"
-    )
-
-    write_file("shop/cart.py", "{gift_cards()}\n{refunds()}")
-    expect run_command("grant --at cart.py:1 --reason 'Gift cards' shop")
-      == printed("cart.py:1: total is allowed 7, up from 5")
-    scene()
-  })
-}
-
 test "grant excuses the offenders that it names, and no others" with scenarios {
   with_grants(() => {
     outcome = run_command("check shop")
@@ -470,12 +373,6 @@ test "grants follow a function, aren't copied, and stay paid back" with scenario
   })
 }
 
-fn edit_baseline(before: Str, after: Str) {
-  saved = saved_baseline()
-  expect saved.contains(before)
-  write_file(baseline_file, saved.replace(before, after))
-}
-
 test "points that are paid back by hand aren't listed, and a saved payment is final"
     with scenarios {
   left = "\n  from 4 to 5: Free items\n1 point granted to 1 function."
@@ -570,10 +467,6 @@ test "grant, grants and audit fail as check does if the folder is missing" with 
 
 // `total` is granted 4 to 5, and `postage` 5 to 7. It also has `tax`, and two files that are gone.
 const team_baseline: [u8] = embed "../test/team_baseline.json"
-
-fn simple_postage() -> Text {
-  postage.replace("if parcel.lost or parcel.late:\n                ", "")
-}
 
 // Several people have changed the code since the last update.
 fn with_team_changes(scene: fn()) {
@@ -679,8 +572,6 @@ test "update --only follows a move if both ends are named, and leaves no grant f
   })
 }
 
-const send = "def send(m):\n    post(m)\n"
-
 test "update --only doesn't save someone else's function that resembles mine" with scenarios {
   expected = """
     0 offenders among 2 functions.
@@ -697,13 +588,6 @@ test "update --only doesn't save someone else's function that resembles mine" wi
     expect read_file(baseline_file) == saved
   })
 }
-
-// A function that scores this much.
-fn branching(name: Str, points: Size) -> Text {
-  "def {name}(x):\n{"    if x == 0:\n        g(x)\n".repeat(points)}    return x\n"
-}
-
-const label = "def label(names):\n    return [name.title() for name in names if name]\n"
 
 test "update --only lists a move that waits, and saves it once both files are named"
     with scenarios {
