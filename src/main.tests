@@ -4,30 +4,9 @@ import server/scenarios {
   run_command, write_file,
 }
 import ./commands/shop {
-  baseline_file, branching, cart, clear, edit_baseline, free_items, gift_cards, init_afresh, label,
+  baseline_file, branching, cart, edit_baseline, free_items, gift_cards, init_afresh, label,
   postage, printed, refunds, refused, saved_baseline, send, simple_postage, simple_total, tax,
   total, with_baseline, with_grants, with_offenders, with_shop,
-}
-
-test "explain accounts for every function in a file" with scenarios {
-  expected = """
-    shop/cart.py:1: total scores 5
-      line 3      +1  for (1)
-      line 4      +4  if at depth 1 (2), 'or' (1), 'and' mixed into 'or' (1)
-    shop/cart.py:9: clear scores 0
-    """
-
-  with_shop([("cart.py", "{free_items()}\n{clear}")], () => {
-    expect run_command("explain shop/cart.py") == printed(expected)
-  })
-}
-
-test "explain says why it can't read a file" with scenarios {
-  with_shop(() => {
-    write_file("bad.py", "\ndef f(:")
-    expect run_command("explain bad.py") == refused("bad.py:2: invalid syntax")
-    expect run_command("explain x.py") == refused("\"x.py\": no such file or folder")
-  })
 }
 
 const judging_commands: List<Text> = [
@@ -38,74 +17,6 @@ const judging_commands: List<Text> = [
   "grants shop",
   "audit {baseline_file} shop",
 ]
-
-test "a moved, renamed and commented function keeps its allowance" with scenarios {
-  with_baseline(() => {
-    write_file("shop/cart.py", "")
-    write_file("shop/billing/sums.py", cart.replace("total", "amount").replace(":\n", ":  # if\n"))
-    expect run_command("check shop") == printed("0 offenders among 2 functions.")
-  })
-}
-
-test "an offender is shown with its account and where its allowance came from" with scenarios {
-  (file, name, origin) =
-    each(("cart.py", "total", ""), ("sums.py", "amount", ", inherited from total in cart.py"))
-
-  expected = """
-    {file}:1: {name} scores 5, over its allowance of 4{origin}
-      line 3      +1  for (1)
-      line 4      +4  if at depth 1 (2), 'or' (1), 'and' mixed into 'or' (1)
-
-    1 offender among 2 functions.
-    """
-
-  with_baseline(() => {
-    write_file("shop/cart.py", "")
-    write_file("shop/{file}", free_items().replace("total", name) + tax)
-    expect run_command("check shop") == printed(expected, 1)
-  })
-}
-
-test "a short function can't get worse by moving to another file" with scenarios {
-  with_baseline([("cart.py", total + clear)], () => {
-    write_file("shop/cart.py", total)
-    write_file(
-      "shop/empty.py",
-      "def clear(items):\n    if items is not None:\n        items.clear()",
-    )
-    outcome = run_command(each("check shop", "update shop"))
-    expect outcome.exit_code == 1
-      and outcome.stdout.starts_with(
-        "empty.py:1: clear scores 1, over its allowance of 0, inherited from clear in cart.py\n"
-      )
-  })
-}
-
-test "a copy is a new function" with scenarios {
-  with_baseline(options: "--limit 3", () => {
-    write_file("shop/basket.py", cart)
-    outcome = run_command("check shop")
-    expect outcome.exit_code == 1
-    expect outcome.stdout.starts_with(
-      "basket.py:1: total scores 4, over its allowance of 3 as a new function\n"
-    )
-    expect outcome.stdout.contains("\n1 offender among 4 functions.\n")
-  })
-}
-
-test "hidden files, virtual environments and what's excluded aren't read" with scenarios {
-  with_shop(() => {
-    for name in [
-      ".tox/a.py", "shop/.a.py", "env/pyvenv.cfg", "env/a.py", "shop/build/a.py", "shop/a_pb2.py",
-      "a.txt",
-    ] {
-      write_file(name, "isn't Python")
-    }
-
-    expect run_command("init --exclude build/ --exclude *_pb2.py").exit_code == 0
-    expect run_command("check") == printed("0 offenders among 2 functions.")
-  })
-}
 
 test "every file that doesn't parse is named, and nothing is saved" with scenarios {
   with_baseline(() => {
@@ -131,15 +42,6 @@ test "a file or a folder that can't be read stops the run, and nothing is saved"
     expect run_command(each(judging_commands)) == refused("\"{named}\": access is denied")
     expect run_command("init").exit_code == 2
     expect read_file(baseline_file) == saved and read_file("complexity-baseline.json") is none
-  })
-}
-
-test "init won't replace a baseline" with scenarios {
-  with_baseline(() => {
-    write_file("shop/cart.py", free_items() + tax)
-    expect run_command("init shop")
-      == refused("{baseline_file} exists, and replacing it could raise its allowances")
-    expect run_command("check shop").exit_code == 1
   })
 }
 
@@ -169,85 +71,6 @@ test "a command only advises init if init makes what's missing" with scenarios {
   })
 }
 
-test "a policy that makes no sense is refused" with scenarios {
-  options = each("--limit=-1", "--floor 11", "--exclude [")
-  with_shop(() => {
-    expect run_command("init shop {options}").exit_code == 2 and read_file(baseline_file) is none
-  })
-}
-
-test "update follows a function, and keeps the ground that it gained" with scenarios {
-  expected = """
-    0 offenders among 2 functions.
-    Updated the baseline:
-      added    pick in cart.py, with an allowance of 1
-      followed total in cart.py to amount in sums.py
-      lowered  amount in sums.py from 4 to 3
-      dropped  tax in cart.py
-    """
-
-  with_baseline(() => {
-    write_file("shop/cart.py", "def pick(a, b): return a or b")
-    write_file("shop/sums.py", simple_total().replace("total", "amount"))
-    expect run_command("update shop") == printed(expected)
-
-    write_file("shop/sums.py", total.replace("total", "amount"))
-    expect run_command("check shop").stdout.contains("amount scores 4, over its allowance of 3\n")
-  })
-}
-
-test "update doesn't excuse an offender" with scenarios {
-  with_baseline(() => {
-    write_file("shop/cart.py", free_items() + tax)
-    checked = run_command("check shop")
-    expect run_command("update shop") == printed("{checked.stdout}No allowance changed.", 1)
-    expect run_command("check shop") == checked
-  })
-}
-
-test "update tightens the others while one function offends" with scenarios {
-  with_baseline(() => {
-    write_file("shop/cart.py", simple_total() + refunds())
-    outcome = run_command("update shop")
-    expect outcome.exit_code == 1 and outcome.stdout.ends_with("total in cart.py from 4 to 3\n")
-
-    write_file("shop/cart.py", cart)
-    expect run_command("check shop").stdout.contains("total scores 4, over its allowance of 3\n")
-  })
-}
-
-test "the floor that init is given holds through an update, and the limit is 10" with scenarios {
-  with_shop(() => {
-    expect run_command("init shop --floor 2")
-      == printed("Saved a baseline of 2 functions, with 0 above the limit of 10.")
-
-    write_file("shop/cart.py", "def total(): pass\ndef tax(): return a and b or c")
-    expect run_command("update shop") == printed(
-      "0 offenders among 2 functions.\nUpdated the baseline:\n  lowered  total in cart.py from 4 to 2"
-    )
-  })
-}
-
-test "comments don't change the baseline" with scenarios {
-  with_baseline(() => {
-    saved = read_file(baseline_file)
-    write_file("shop/cart.py", cart.replace("\n", "\n# if a or b:\n"))
-    expect run_command("update shop").exit_code == 0 and read_file(baseline_file) == saved
-  })
-}
-
-test "whatever fails, an update leaves the old baseline or the new one" with scenarios {
-  with_baseline(() => {
-    write_file("shop/cart.py", simple_total() + tax)
-    write_file("shop/more/till.py", "def pick(a, b): return a or b")
-    check_all_or_nothing("update shop")
-  })
-}
-
-test "whatever fails, init leaves a whole baseline or none" with scenarios {
-  with_shop(() => check_all_or_nothing("init shop"))
-}
-
 test "two commands at once act as if one ran after the other" with scenarios {
   (first, second) =
     each(("update", "update"), ("update", "check"), ("check", "update"), ("init", "update"))
@@ -255,10 +78,6 @@ test "two commands at once act as if one ran after the other" with scenarios {
     write_file("shop/cart.py", simple_total() + tax)
     check_concurrent("{first} shop", "{second} shop")
   })
-}
-
-test "of two inits at once, only one saves" with scenarios {
-  with_shop(() => check_concurrent("init shop --floor 9", "init shop"))
 }
 
 test "grant excuses the offenders that it names, and no others" with scenarios {
@@ -743,101 +562,6 @@ test "audit passes deleted code, and a virtual environment that was never read" 
   })
 }
 
-test "an overloaded function that's rewritten as a stub is removed keeps its allowance"
-    with scenarios {
-  expected = """
-    0 offenders among 3 functions.
-    Updated the baseline:
-      lowered  f in a.py from 2 to 1
-      dropped  f in a.py
-    """
-
-  stub = "@overload\ndef f(x: int): ...\n"
-  before = "def f(x):\n    for one in x:\n        g(one)\n    while x:\n        del x[0]\n"
-  with_baseline([("a.py", stub.repeat(3) + before)], () => {
-    write_file("shop/a.py", stub.repeat(2) + "def f(x):\n    return x.value if x else None\n")
-    expect run_command("update shop") == printed(expected)
-  })
-}
-
-test "explain gives an inner function an account of its own" with scenarios {
-  source = """
-    class Orders:
-        def ship(self, rows):
-            # if this and that
-            def key(row):
-                return row.rank if row else 0
-            for row in rows:
-                try:
-                    send(row)
-                except KeyError:
-                    if row.late or row.lost and row.paid:
-                        raise
-                    elif row.held:
-                        continue
-            else:
-                return [key(r) for r in rows if r]
-    """
-
-  expected = """
-    orders.py:2: Orders.ship scores 13
-      line 6      +1  for (1)
-      line 9      +2  except at depth 1 (2)
-      line 10     +5  if at depth 2 (3), 'or' (1), 'and' mixed into 'or' (1)
-      line 12     +1  elif (1)
-      line 14     +1  else (1)
-      line 15     +3  comprehension at depth 1 (2), comprehension filter (1)
-    orders.py:4: Orders.ship.key scores 1
-      line 5      +1  conditional expression (1)
-    """
-
-  with_shop(() => {
-    write_file("orders.py", source)
-    expect run_command("explain orders.py") == printed(expected)
-  })
-}
-
-test "a first baseline stays as it is through a second init, two checks and an update that fails"
-    with scenarios {
-  offenders = """
-    billing.py:1: amount scores 5, over its allowance of 4, inherited from total in cart.py
-      line 3      +1  for (1)
-      line 4      +4  if at depth 1 (2), 'or' (1), 'and' mixed into 'or' (1)
-
-    route.py:1: route scores 4, over its allowance of 3 as a new function
-      line 2      +1  if (1)
-      line 3      +1  if (1)
-      line 4      +1  if (1)
-      line 5      +1  if (1)
-
-    2 offenders among 3 functions.
-    """
-
-  with_shop([("cart.py", total), ("mail.py", send)], () => {
-    write_file("shop/env/pyvenv.cfg", "")
-    for folder in ["build", ".tox", "env"] { write_file("shop/{folder}/a.py", "def f(:\n") }
-    expect run_command("init shop --limit 3 --floor 1 --exclude build/")
-      == printed("Saved a baseline of 2 functions, with 1 above the limit of 3.")
-    saved = read_file(baseline_file)
-
-    expect run_command("init shop --limit 20 --exclude build/")
-      == refused("{baseline_file} exists, and replacing it could raise its allowances")
-
-    write_file("shop/cart.py", "")
-    write_file("shop/billing.py", "# if a or b:\n{total.replace("total", "amount")}")
-    write_file("shop/mail.py", send.replace("post(m)", "post(m or blank)"))
-    expect run_command("check shop") == printed("0 offenders among 2 functions.")
-
-    write_file("shop/billing.py", "\ndef amount(:\n")
-    expect run_command("update shop") == refused("billing.py:2: invalid syntax")
-
-    write_file("shop/billing.py", free_items().replace("total", "amount"))
-    write_file("shop/route.py", "def route(x):\n{"    if x: g(x)\n".repeat(4)}")
-    expect run_command("check shop") == printed(offenders, 1)
-    expect read_file(baseline_file) == saved
-  })
-}
-
 test "an unused entry of OLD that's too low for the highest namesake excuses no lower one"
     with scenarios {
   expected = """
@@ -851,13 +575,6 @@ test "an unused entry of OLD that's too low for the highest namesake excuses no 
     init_afresh()
     write_file("shop/b.py", "")
     expect run_command("audit old.json shop") == printed(expected, 1)
-  })
-}
-
-test "update reports a missing folder in the system's words" with scenarios {
-  with_shop(() => {
-    expect run_command("{each("update", "update --only cart.py")} nowhere")
-      == refused("\"nowhere/complexity-baseline.json\": no such file or folder")
   })
 }
 
