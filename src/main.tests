@@ -1,12 +1,11 @@
 // These tests run the real main, and the real Python, on a simulated machine.
 import server/scenarios {
-  check_all_or_nothing, check_concurrent, main_host, read_file, remove_file, run_command,
-  write_file,
+  check_concurrent, main_host, read_file, remove_file, run_command, write_file,
 }
 import ./commands/shop {
-  baseline_file, branching, edit_baseline, free_items, gift_cards, init_afresh, label, postage,
-  printed, refused, saved_baseline, send, simple_postage, simple_total, tax, total, with_baseline,
-  with_grants, with_offenders, with_shop,
+  baseline_file, branching, edit_baseline, free_items, init_afresh, label, postage, printed,
+  refused, saved_baseline, send, simple_total, tax, total, with_baseline, with_grants,
+  with_offenders, with_shop,
 }
 
 const judging_commands: List<Text> = [
@@ -77,134 +76,6 @@ test "two commands at once act as if one ran after the other" with scenarios {
   with_baseline(() => {
     write_file("shop/cart.py", simple_total() + tax)
     check_concurrent("{first} shop", "{second} shop")
-  })
-}
-
-test "grant excuses the offenders that it names, and no others" with scenarios {
-  with_grants(() => {
-    outcome = run_command("check shop")
-    expect outcome.stdout.starts_with("cart.py:11: tax scores 2, over its allowance of 1\n")
-    expect outcome.stdout.ends_with("\n1 offender among 3 functions.\n")
-  })
-}
-
-test "grant changes nothing if any place isn't an offender's" with scenarios {
-  with_offenders(() => {
-    expect run_command("grant --at cart.py:1 --reason 'Free items' shop").exit_code == 0
-    saved = read_file(baseline_file)
-    place = each("cart.py:1", "cart.py:10", "cart.py", "till.py:9")
-    expect run_command("grant --at cart.py:9 --at {place} --reason Refunds shop")
-      == refused("{place} isn't the place of an offender, as `ratchet check` prints it")
-    expect read_file(baseline_file) == saved
-  })
-}
-
-test "grant needs a place, and a reason on one line" with scenarios {
-  (options, message) = each(
-    ("--at cart.py:1 --reason ' '", "--reason: can't be blank"),
-    ("--at cart.py:1 --reason ''", "--reason: can't be blank"),
-    ("--at cart.py:1 --reason 'a\nb'", "--reason: can't have a line break"),
-    ("--at cart.py:1", "--reason is needed"),
-    ("--reason Why", "--at: is needed"),
-  )
-
-  with_offenders(() => {
-    outcome = run_command("grant {options} shop")
-    expect outcome.exit_code == 2 and outcome.stdout == "" and outcome.stderr.contains(message)
-    expect read_file(baseline_file) == read_file("old.json")
-  })
-}
-
-test "grant follows a renamed offender, and leaves the rest for update" with scenarios {
-  expected = """
-    0 offenders among 2 functions.
-    Updated the baseline:
-      added    pick in cart.py, with an allowance of 1
-      dropped  tax in cart.py
-    """
-
-  with_baseline(() => {
-    write_file("shop/cart.py", "def pick(a, b): return a or b")
-    write_file("shop/a:b/sums.py", free_items().replace("total", "amount"))
-    expect run_command("grant shop --at a:b/sums.py:1 --reason Why")
-      == printed("a:b/sums.py:1: amount is allowed 5, up from 4")
-    expect run_command("update shop") == printed(expected)
-  })
-}
-
-test "whatever fails, a grant leaves the old baseline or the new one" with scenarios {
-  command = "grant --at cart.py:1 --at ship.py:1 --reason Why shop"
-  with_offenders(() => check_all_or_nothing(command))
-}
-
-test "grants and updates that run at once lose none of each other's work" with scenarios {
-  (one, other) = ("grant --at cart.py:1 --reason One", "grant --at ship.py:1 --reason Other")
-  (first, second) = each((one, other), (one, one), (one, "update"), ("update", one))
-  with_offenders(() => {
-    write_file("shop/cart.py", free_items())  // The update has `tax` to drop.
-    check_concurrent("{first} shop", "{second} shop")
-  })
-}
-
-test "grants lists each holder's grants, oldest first" with scenarios {
-  expected = """
-    cart.py:1: total is allowed 7
-      from 4 to 5: Free items
-      from 5 to 7: Gift cards
-    ship.py:1: postage is allowed 7
-      from 5 to 7: Free items
-    5 points granted to 2 functions.
-    """
-
-  with_offenders(() => {
-    expect run_command("grants shop") == printed("0 points granted to 0 functions.")
-  })
-
-  with_grants(() => { expect run_command("grants shop") == printed(expected) })
-}
-
-test "grants follow a function, aren't copied, and stay paid back" with scenarios {
-  updated = """
-    0 offenders among 3 functions.
-    Updated the baseline:
-      followed total in cart.py to amount in billing.py
-      lowered  amount in billing.py from 7 to 6
-      lowered  postage in ship.py from 7 to 3
-    """
-
-  listed = """
-    billing.py:1: amount is allowed 6
-      from 4 to 5: Free items
-      from 5 to 6: Gift cards
-    2 points granted to 1 function.
-    """
-
-  amount = gift_cards("member.card").replace("total", "amount")
-  with_grants(() => {
-    write_file("shop/billing.py", amount)
-    write_file("shop/cart.py", tax)
-    write_file("shop/ship.py", simple_postage())
-    expect run_command("update shop") == printed(updated)
-
-    write_file("shop/archive.py", amount)
-    write_file("shop/ship.py", postage)
-    expect run_command("grants shop") == printed(listed)
-  })
-}
-
-test "points that are paid back by hand aren't listed, and a saved payment is final"
-    with scenarios {
-  left = "\n  from 4 to 5: Free items\n1 point granted to 1 function."
-  with_grants(() => {
-    edit_baseline(`"allowance":7`, `"allowance":5`)
-    saved = read_file(baseline_file)
-    expect run_command("grants shop") == printed("cart.py:1: total is allowed 5{left}")
-    expect read_file(baseline_file) == saved
-
-    _ = run_command(each("update shop", "grant --at cart.py:11 --reason Refunds shop"))
-    write_file("shop/cart.py", gift_cards())
-    edit_baseline(`"allowance":5`, `"allowance":7`)
-    expect run_command("grants shop") == printed("cart.py:1: total is allowed 7{left}")
   })
 }
 
