@@ -2,7 +2,7 @@ import server/scenarios { run_command, write_file }
 import ./shop { cart, clear, free_items, printed, tax, total, with_baseline }
 
 test "a moved, renamed and commented function keeps its allowance" with scenarios {
-  with_baseline(() => {
+  with_baseline(options: "--limit 3", () => {
     write_file("shop/cart.py", "")
     write_file("shop/billing/sums.py", cart.replace("total", "amount").replace(":\n", ":  # if\n"))
     expect run_command("check shop") == printed("0 offenders among 2 functions.")
