@@ -24,7 +24,7 @@ test "a function that a baseline lacks has that baseline's limit" {
   expect spans(start([], limit: 2), start(simple, limit: 4), simple).is_empty()
 }
 
-// The ticket's words, a point at a time.
+// The model follows README.md's account of an audit, a point at a time.
 test "an audit agrees with a slow model" (
   earlier_entries: List<DrawnEntry>,
   current_entries: List<DrawnEntry>,

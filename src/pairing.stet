@@ -66,7 +66,8 @@ pub fn pair(before: [Identity], after: [Identity]) -> Pairs {
     every j, ancestor in result.ancestors { ancestor == j }
   }
 
-  // **No stranger inherits.**
+  // **Only a match inherits.** The two share a name or have similar structures, though they may be
+  // unrelated for all that.
   claim every j, ancestor in result.ancestors {
     if ancestor is some(i) { closeness(before[i], after[j]) > 0 }
   }

@@ -20,7 +20,7 @@ test "a new function may score up to the limit" {
   expect not review(start([], limit), [function("f", 6)]).passes()
 }
 
-test "neither a copy nor a stranger inherits" {
+test "neither a copy nor a function of another name and structure inherits" {
   baseline = start([function("f", 9)], limit)
   expect saved_allowances(review(baseline, [function("g", 9), function("f", 9)]).tightened)
     == [5, 9]
@@ -56,7 +56,7 @@ fn with_two_grants() -> Baseline {
   baseline
 }
 
-test "grants go with the allowance, and not to a copy or a stranger" {
+test "grants go with the allowance, and not to a copy or a function that doesn't match" {
   next = review(with_two_grants(), [function("g", 7), function("h", 7)]).tightened
   expect next.functions.map(entry => entry.grants.size) == [2, 0]
 

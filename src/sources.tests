@@ -100,7 +100,7 @@ test "drawn functions keep their own allowances when they're moved, renamed and 
 
 fn twin(name: Str) -> Text { "def {name}():\n if a: pass\n elif b: pass\n" }
 
-// The second of two twins has been granted more by hand.
+// The second of two twins has had its allowance raised by hand.
 fn allowances_of_twins(after: Str) -> List<Int> {
   Fs.files.clear()
   append("app/old.py", twin("f") + twin("g"))
