@@ -22,8 +22,8 @@ These are the ones that neither SPEC.md nor README.md gives.
 - Only regular files that end in .py are read. Hidden files and folders, virtual environments (folders with a pyvenv.cfg) and symbolic links aren't.
 - An `--exclude` pattern is relative to FOLDER, and not to the current folder. One that matches nothing isn't an error.
 - If any file doesn't parse, every such file is named, and nothing is judged or saved.
-- `init` never replaces a baseline, and the commands that need one refuse one that's missing or damaged.
-- A file given to `--only` or a place given to `--at` is compared as text, so `./cart.py` isn't `cart.py` and a folder is refused. Every wrong one is named, and wrong files are reported before any code is parsed.
+- `init` never replaces a baseline, and the commands that need one refuse one that's missing or damaged. If FOLDER itself is missing, `update` says so in the system's words, while the others report a missing baseline.
+- `--only` takes a file that `check` reads or that the baseline has entries for, and `--at` takes an offender's place. Both are relative to FOLDER and compared as text, so `./cart.py` isn't `cart.py` and a folder is refused. If any is wrong, every wrong one is named and nothing changes. Wrong files are reported before any code is parsed.
 - If `check` replaces characters in a file's name, either spelling will do, and the printed one stands for every file that's printed that way.
 
 ### Pairing
@@ -32,20 +32,23 @@ These are the ones that neither SPEC.md nor README.md gives.
 - Functions of one name in one file are told apart only by their bodies, and not by decorators. If code moves from a property's getter to its setter, the allowance goes with it.
 
 ### Updates
-- `update` tightens even if there are offenders, who keep the allowance that they're over.
+- `update` tightens even if there are offenders, who keep the allowance that they're over. With `--only`, the offenders and the exit code are still the whole project's.
 - `update` records a new function at its score or the floor, but never above the limit, which is only its allowance until then. Without a floor, even a rise from 0 to 1 then offends. Raising the floor by hand raises no allowance.
-- `update` drops the entry of a function that's gone. If the function comes back, it's new.
+- `update` drops the entry of a function that's gone, along with its grants. If the function comes back, it's new.
 - For `update --only`, a file that has entries but is now excluded counts as deleted, and a move between two files that aren't named isn't listed.
 - `update --only` puts its entries where a plain `update` would, if the baseline is in order. If it isn't, as after a grant to a moved function, an entry that stays in its file keeps its place among the other files' entries.
-- `update --only` also makes a twin wait if saving it would change which old entry a function of another name or structure inherits from, even one that allows the same.
+- A twin that comes after a waiting function, with the same name and file, waits too if saving it would alter a waiting function's allowance or grants. It also waits if saving it would change which old entry a function of another name or structure inherits from, even one that allows the same. It has its own `Not saved:` line.
 
 ### Grants
+- A grant starts at the allowance before it, or at the limit for a new function. `grant` tightens and drops nothing, and exits with 0 even if other offenders remain.
 - `grant` saves an offender under today's file, name and structure, and leaves the other entries where they are. The exception is a twin of the same name that's earlier in the same file, which is saved too, with the allowance that it has, since it would otherwise take the grant.
-- A reason is saved as it's given, and one `grant` has one reason: if `--reason` is repeated, the last counts. A line break is any of Unicode's, and other control characters are replaced when it's printed.
-- Points that are paid back by hand stop counting at once, and leave the file at the next `grant`, or the next `update` that saves that entry.
+- A reason is refused if it's blank or has any of Unicode's line breaks. It's saved as it's given, and other control characters are replaced when it's printed. If `--reason` is repeated, the last counts, and one that starts with a dash is written `--reason=TEXT`.
+- When an allowance falls, a grant that ended above it now ends at it, and one that started at or above it is gone. Points that are paid back by hand stop counting at once, and leave the file at the next `grant`, or the next `update` that saves that entry.
+- An entry without grants is saved without that field, so that versions from before `grant` can read it.
 
 ### Audits
-- `audit` compares exclusions as text, and counts a repeated one once. A higher limit is also a rise for each function that neither baseline has.
-- A grant that's already in OLD can explain a rise, as when an older baseline is put back, since `audit` prints it for the reader to judge.
-- An unused entry of OLD that's too low to excuse the highest of its namesakes doesn't go on to excuse a lower one. Against OLD's 12, unused namesakes of 30 and 11 are both listed.
-- A file isn't `now skipped` if it's a link inside the project that leads to no file. `audit` doesn't look behind a link that leaves the project, so it lists OLD's files there even if they're gone.
+- `audit` pairs the code that `check` reads with each of the two baselines, and a function that one of them lacks has that one's limit. So a higher limit is also a rise for each function that neither has. Offenders don't affect an audit.
+- `audit` compares exclusions as text, and counts a repeated one once.
+- A function's rise is listed with those of its grants that end above OLD's allowance. A grant that's already in OLD can explain a rise, as when an older baseline is put back, since `audit` prints it for the reader to judge.
+- Grants don't excuse an unused entry. Each of OLD's excuses only one of its file and name, comparing highest with highest, so against OLD's 12, unused namesakes of 30 and 11 are both listed.
+- A file is `now skipped` only if OLD has an unused entry for it. It isn't if today's policy excludes it, or if it's a link inside the project that leads to no file. For a link that leaves the project, `audit` may note on standard error that it was denied.
