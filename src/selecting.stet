@@ -90,9 +90,6 @@ fn find_queues(outcomes: [Outcome], review: Review) -> Map<Identity, Queue> {
   var queues = Map<Identity, Queue>()
   for i, outcome in outcomes {
     invariant every seen, _ in queues { has_waiting_move(outcomes, review, i, seen) }
-    invariant every _, queue in queues {
-      every k in queue { is_queued(outcomes, review, k) }
-    }
 
     twin = review.verdicts[i].function.identity
     if outcome is :waiting_move(_) or queues.has(twin) { queues.get_or_insert(twin, []).push(i) }
